@@ -1,7 +1,9 @@
 import cli
 import io
-import ./basket { list_items, parse_basket }
-import ./notation { parse_line, write_line }
+import ./ascent { Ascent }
+import ./basket { parse_basket }
+import ./notation { parse_line }
+import ./words
 
 // Hauls lunch up to a hermit on his pillar.
 data Options {
@@ -12,10 +14,8 @@ data Options {
 Options is cli.Cli { marks as "MARKS", basket as "-b --basket ITEMS" }
 
 fn run(options: Options) {
-  line = parse_line(options.marks)
-  packed = parse_basket(options.basket)
-  Console.print("Packed: {list_items(packed.items())}.")
-  Console.print(write_line(line))
+  ascent = Ascent(parse_line(options.marks), parse_basket(options.basket))
+  Console.print(words.report(ascent))
 }
 
 fn main() -> u8 {

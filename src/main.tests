@@ -7,9 +7,27 @@ fn refusal(message: Str) -> CommandResult {
   CommandResult { exit_code: 2, stderr: "lunch: {message}\n" }
 }
 
-test "it reads the marks and the basket" with scenarios {
+test "it reports each panel, each spill and what arrived" with scenarios {
   with_tool(() => {
-    expect run_command("/^|.,v -b jar") == CommandResult { stdout: "Packed: jar.\n/ ^ . , v\n" }
+    expect run_command("^ -b bread,jar") == CommandResult {
+      stdout: """
+        Packed: bread and jar.
+
+        panel  marks            cubits  widest swing
+            1  ^ ^ ^ ^               8   6°
+            2  ^ ^ ^ ^              16   6°
+            3  ^ ^ ^ ^              24   9°
+            4  ^ ^ ^ ^              32  21°
+               ! The heave on beat 4 spills the jar: 21° is past 20°. It's mark 1 of your line, on round 16.
+            5  ^ ^ ^ ^              40  75°
+               ! The heave on beat 3 spills the bread: 75° is past 65°. It's mark 1 of your line, on round 19.
+
+        Your line was repeated until the basket arrived.
+        Arrived: nothing.
+        The hermit says: "A well-made basket. Thank you. It is good to be thought of."
+
+        """,
+    }
   })
 }
 
@@ -18,6 +36,8 @@ test "a mistake is explained" with scenarios {
     expect run_command("//x") == refusal(
       "character 3 (x) isn't a mark. The marks are:  / haul  ^ heave  . hold  , half hold  v slip"
     )
+    expect run_command("/v")
+      == refusal("this line would never reach the hermit. It has to gain more than it slips")
     expect run_command("/ -b figs")
       == refusal("the basket takes bread, dates and jar, or nothing, but not 'figs'")
   })

@@ -1,0 +1,61 @@
+// What is said about an ascent, on the card and in the terminal.
+import ./ascent { Ascent, Spill, ticks_per_bar }
+import ./basket { Basket, list_items }
+import ./notation { write_line }
+
+// The hermit is told only what arrived, so he can't complain of what didn't.
+pub fn thanks(arrived: Basket) -> Str { thanks_for(arrived.bread, arrived.dates, arrived.jar) }
+
+table thanks_for(bread: Bool, dates: Bool, jar: Bool) -> Str {
+  true  | true  | true  => "Bread, dates and water. Thank you. Kings have dined on less."
+  true  | true  | false => "Bread and dates. Thank you. For water, there is the dew."
+  true  | false | true  => "Bread and water. Thank you. It is all that I hoped for."
+  false | true  | true  => "Dates and water. Thank you. The day is sweet and cool."
+  true  | false | false => "Bread. Thank you. There is enough to share with the sparrows."
+  false | true  | false => "Dates. Thank you. I shall make each one last."
+  false | false | true  => "Water. Thank you. Nothing is better at this hour."
+  false | false | false => "A well-made basket. Thank you. It is good to be thought of."
+}
+
+// Says where in the written line the pull is, since that's what its writer has to change.
+fn spill_sentence(ascent: Ascent, spill: Spill) -> Text {
+  step = spill.step
+  round = spill.index / ascent.line.size + 1
+  repeat = if round > 1 { ", on round {round}" } else { "" }
+  beat = "{step.tick % ticks_per_bar / 2 + 1}{if step.tick % 2 == 1 { "½" } else { "" }}"
+  "The {step.mark.title} on beat {beat} spills the {spill.item.name}: "
+    + "{step.after.width()}° is past {spill.item.limit}°. "
+    + "It's mark {spill.index % ascent.line.size + 1} of your line{repeat}."
+}
+
+// Has a row for each panel of the card.
+pub fn report(ascent: Ascent) -> Text {
+  var lines: List<Text> = ["Packed: {list_items(ascent.packed.items())}.", ""]
+  lines.push("panel  marks            cubits  widest swing")
+  spills = ascent.spills()
+  for bar in ascent.steps.chunks_by(step => step.bar()) {
+    last = bar[bar.size - 1]
+    widest = bar.map(step => step.after.width()).max() else panic("every bar has a mark")
+    lines.push(
+      "{"{last.bar() + 1}".pad_start(5)}  {write_line(bar.map(step => step.mark)).pad_end(15)}"
+        + "  {"{last.after.height}".pad_start(6)}  {"{widest}°".pad_start(3)}"
+    )
+    for spill in spills {
+      if spill.step.bar() == last.bar() { lines.push("       ! {spill_sentence(ascent, spill)}") }
+    }
+  }
+
+  lines.push("")
+  unplayed = ascent.line.size - ascent.steps.size
+  if unplayed < 0 {
+    lines.push("Your line was repeated until the basket arrived.")
+  }
+
+  if unplayed > 0 {
+    lines.push("The basket arrived with {unplayed.with_noun("mark", "marks")} left unplayed.")
+  }
+
+  lines.push("Arrived: {list_items(ascent.arrived().items())}.")
+  lines.push("The hermit says: \"{thanks(ascent.arrived())}\"")
+  lines.join("\n")
+}
