@@ -42,3 +42,14 @@ test "a mistake is explained" with scenarios {
       == refusal("the basket takes bread, dates and jar, or nothing, but not 'figs'")
   })
 }
+
+test "it plays an example in place of a line" with scenarios {
+  with_tool(() => {
+    expect run_command("-e safe").stdout.contains("Arrived: bread, dates and jar.")
+    expect run_command("--example near-disaster").stdout.contains("Arrived: bread and dates.")
+    for arguments in ["", "/ -e safe"] {
+      refused = run_command(arguments)
+      expect refused.exit_code == 2 and refused.stderr.contains("either a line of marks or")
+    }
+  })
+}
