@@ -1,0 +1,75 @@
+// Lists everything that happens in the piece, and when. The card and the sound are both made from
+// this one list, and neither works out a time for itself, so they can't disagree.
+import ./ascent { Ascent, Step, ticks_per_bar }
+import ./basket { Item }
+import ./rope { Rope, pillar_cubits }
+
+// A pulse is the finest unit of time. There are eight to a beat, and so eight to the quickest
+// swing.
+pub const pulses_per_tick = 4
+pub const pulses_per_beat = 2 * pulses_per_tick
+pub const pulses_per_bar = ticks_per_bar * pulses_per_tick
+
+// Each swing is cut into eight slots, and an item knocks on each x. Bread and dates are the low and
+// high strokes of maqsum, a Levantine drum rhythm, and the jar rings in the gaps that they leave.
+pub table pattern(item: Item) -> Str {
+  :bread => "x...x..."
+  :dates => ".x.x..x."
+  :jar   => "..x....x"
+}
+
+// `width` is that of the swing. A hanging basket always sways enough to knock softly.
+pub data Knock { item: Item, slot: Int, width: Int }
+
+pub type Event = mark(Step) | knock(Knock) | spill(Item) | thanks
+pub data Cue { pulse: Int, event: Event }
+
+// Returns the cues in order. The ascent's bars are followed by a closing one, for the hermit.
+pub fn cues(ascent: Ascent) -> List<Cue> {
+  marks = ascent.steps.map(step => Cue { pulse: step.tick * pulses_per_tick, event: :mark(step) })
+  spills = ascent.spills()
+    .map(spill => Cue { pulse: spill.step.tick * pulses_per_tick, event: :spill(spill.item) })
+  (marks + spills + knocks(ascent) + closing_bar(ascent)).sorted_by(cue => cue.pulse)
+}
+
+fn knocks(ascent: Ascent) -> List<Cue> {
+  var found = List<Cue>()
+  for item in ascent.packed.items() {
+    for step in ascent.steps[..ascent.blame(item) else ascent.steps.size] {
+      // The basket is quiet on the ground, and in the hermit's hands.
+      if step.after.height == 0 or step.after.height == pillar_cubits { continue }
+      found += knocks_in_tick(item, step.after, step.tick)
+      if step.mark.ticks == 2 {
+        found += knocks_in_tick(item, step.after.after_tick(), step.tick + 1)
+      }
+    }
+  }
+
+  found
+}
+
+fn knocks_in_tick(item: Item, rope: Rope, tick: Int) -> List<Cue> {
+  var found = List<Cue>()
+  for offset in 0..pulses_per_tick {
+    into_swing = rope.phase * pulses_per_tick + offset
+    slot = into_swing / rope.pace.beats
+    if into_swing % rope.pace.beats == 0 and pattern(item)[slot] == 'x' {
+      knock = Knock { item, slot, width: rope.width() }
+      found.push(Cue { pulse: tick * pulses_per_tick + offset, event: :knock(knock) })
+    }
+  }
+
+  found
+}
+
+// The hermit sets down the bread, the dates and the jar, each on its own beat, and gives thanks on
+// the fourth. What didn't arrive leaves a rest.
+fn closing_bar(ascent: Ascent) -> List<Cue> {
+  start = ascent.bar_count() * pulses_per_bar
+  set_down = ascent.arrived().items().map(item => Cue {
+    pulse: start + Int(item) * pulses_per_beat,
+    event: :knock(Knock { item, slot: 0, width: 0 }),
+  })
+
+  set_down + [Cue { pulse: start + 3 * pulses_per_beat, event: :thanks }]
+}
