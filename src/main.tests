@@ -1,5 +1,5 @@
 // These tests run the real main on a simulated machine.
-import server/scenarios { CommandResult, run_command }
+import server/scenarios { CommandResult, read_file_bytes, run_command, write_file }
 
 fn with_tool(scene: fn()) { scenarios.run(main, autostart: false, scene) }
 
@@ -25,6 +25,7 @@ test "it reports each panel, each spill and what arrived" with scenarios {
         Your line was repeated until the basket arrived.
         Arrived: nothing.
         The hermit says: "A well-made basket. Thank you. It is good to be thought of."
+        Saved sound.wav in ascent.
 
         """,
     }
@@ -51,5 +52,15 @@ test "it plays an example in place of a line" with scenarios {
       refused = run_command(arguments)
       expect refused.exit_code == 2 and refused.stderr.contains("either a line of marks or")
     }
+  })
+}
+
+test "it saves in the folder that's named, or says why it can't" with scenarios {
+  with_tool(() => {
+    expect run_command("^ --out a/b").exit_code == 0
+    expect read_file_bytes("a/b/sound.wav")?.size == 44 + 7 * 128_000 * 4
+    write_file("taken", "")
+    refused = run_command("^ --out taken")
+    expect refused.exit_code == 1 and refused.stdout == "" and refused.stderr.contains("taken")
   })
 }

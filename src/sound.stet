@@ -1,0 +1,56 @@
+// Mixes the score's cues into a WAV file.
+import random { Rng }
+import ./score { Cue, Event, pulses_per_bar }
+import ./synth { Clip }
+import ./timbres
+import ./wav { Frame }
+
+const frames_per_pulse = 4000  // This makes 90 beats a minute.
+
+// Passes the file to `add` a bar at a time, so that a long piece needs no more memory than a short.
+pub fn write<E>(cues: [Cue], add: fn([u8]) fails E) {
+  last = cues.last() else panic("a score ends with the hermit's thanks")
+  bar_count = last.pulse / pulses_per_bar + 2  // The extra bar lets the last sound end.
+  frames_per_bar = pulses_per_bar * frames_per_pulse
+  add(wav.header(bar_count * frames_per_bar))
+
+  // No clip is longer than a bar, so the mix only has to hold this bar and the next.
+  var mix = List.filled(2 * frames_per_bar, Frame {}), next = 0
+  for bar in 0..bar_count {
+    while cues.get(next) is some(cue) and cue.pulse / pulses_per_bar == bar {
+      var rng = random.new(cue.pulse)
+      if voice(edit rng, cue.event) is some(sounding) {
+        sounding.mix_into(edit mix[cue.pulse % pulses_per_bar * frames_per_pulse..])
+      }
+
+      next += 1
+    }
+
+    add(wav.encode(mix[..frames_per_bar]))
+    mix.remove_range(0, frames_per_bar)
+    mix.grow_by(frames_per_bar, Frame {})
+  }
+}
+
+// `pan` runs from -1 on the left to 1 on the right.
+data Voice { clip: Clip, gain: F64 = 1.0, pan: F64 = 0.0 }
+
+fn Voice.mix_into(self, edit mix: [Frame]) {
+  (left, right) = (@gain * (1.0 - @pan).sqrt(), @gain * (1.0 + @pan).sqrt())
+  for at, sample in @clip.samples {
+    mix[at].left += sample * left
+    mix[at].right += sample * right
+  }
+}
+
+fn voice(edit rng: Rng, event: Event) -> Voice? {
+  match event {
+    :mark(step) => match step.mark {
+      :haul => Voice { clip: timbres.haul(edit rng, step.after.height) }
+      :heave => Voice { clip: timbres.heave(edit rng, step.after.height) }
+      :slip => Voice { clip: timbres.slip(edit rng, step.after.height) }
+      :hold | :half_hold => none
+    }
+    :knock(_) | :spill(_) | :thanks => none
+  }
+}
