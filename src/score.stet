@@ -18,8 +18,8 @@ pub table pattern(item: Item) -> Str {
   :jar   => "..x....x"
 }
 
-// `width` is that of the swing. A hanging basket always sways enough to knock softly.
-pub data Knock { item: Item, slot: Int, width: Int }
+// `swing` is the rope's. Even at 0, a hanging basket sways enough to knock softly.
+pub data Knock { item: Item, slot: Int, swing: Int }
 
 pub type Event = mark(Step) | knock(Knock) | spill(Item) | thanks
 pub data Cue { pulse: Int, event: Event }
@@ -54,7 +54,7 @@ fn knocks_in_tick(item: Item, rope: Rope, tick: Int) -> List<Cue> {
     into_swing = rope.phase * pulses_per_tick + offset
     slot = into_swing / rope.pace.beats
     if into_swing % rope.pace.beats == 0 and pattern(item)[slot] == 'x' {
-      knock = Knock { item, slot, width: rope.width() }
+      knock = Knock { item, slot, swing: rope.swing }
       found.push(Cue { pulse: tick * pulses_per_tick + offset, event: :knock(knock) })
     }
   }
@@ -68,7 +68,7 @@ fn closing_bar(ascent: Ascent) -> List<Cue> {
   start = ascent.bar_count() * pulses_per_bar
   set_down = ascent.arrived().items().map(item => Cue {
     pulse: start + Int(item) * pulses_per_beat,
-    event: :knock(Knock { item, slot: 0, width: 0 }),
+    event: :knock(Knock { item, slot: 0, swing: 0 }),
   })
 
   set_down + [Cue { pulse: start + 3 * pulses_per_beat, event: :thanks }]

@@ -1,6 +1,8 @@
 // Mixes the score's cues into a WAV file.
+import math { tau }
 import random { Rng }
-import ./score { Cue, Event, pulses_per_bar }
+import ./rope { widest_swing }
+import ./score { Cue, Event, Knock, pulses_per_bar }
 import ./synth { Clip }
 import ./timbres
 import ./wav { Frame }
@@ -26,10 +28,21 @@ pub fn write<E>(cues: [Cue], add: fn([u8]) fails E) {
       next += 1
     }
 
-    add(wav.encode(mix[..frames_per_bar]))
+    finished = mix[..frames_per_bar].map(frame => Frame {
+      left: soften(frame.left),
+      right: soften(frame.right),
+    })
+
+    add(wav.encode(finished))
     mix.remove_range(0, frames_per_bar)
     mix.grow_by(frames_per_bar, Frame {})
   }
+}
+
+// Rounds off the peaks where a heave, a knock and a spill land together, so that they don't clip.
+fn soften(sample: F64) -> F64 {
+  excess = sample.abs() - 0.7
+  if excess <= 0.0 { sample } else { (0.7 + 0.25 * (excess / 0.25).tanh()).copysign(sample) }
 }
 
 // `pan` runs from -1 on the left to 1 on the right.
@@ -51,6 +64,19 @@ fn voice(edit rng: Rng, event: Event) -> Voice? {
       :slip => Voice { clip: timbres.slip(edit rng, step.after.height) }
       :hold | :half_hold => none
     }
-    :knock(_) | :spill(_) | :thanks => none
+    :knock(knock) => knock_voice(edit rng, knock)
+    :spill(item) => Voice { clip: timbres.spill(edit rng, item) }
+    :thanks => Voice { clip: timbres.amen() }
+  }
+}
+
+// A wider swing knocks harder, and carries the knocks further from ear to ear.
+fn knock_voice(edit rng: Rng, knock: Knock) -> Voice {
+  reach = (F64(knock.swing.abs()) / F64(widest_swing)).sqrt()
+  side = -F64(knock.swing.sign()) * (tau * F64(knock.slot) / 8.0).cos()
+  Voice {
+    clip: timbres.knock(edit rng, knock.item, knock.slot < 4),
+    gain: 0.65 + 0.6 * reach,
+    pan: side * reach,
   }
 }

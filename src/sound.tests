@@ -1,4 +1,5 @@
 import ./ascent { Step }
+import ./basket { Item }
 import ./notation { Mark }
 import ./rope { Height, Rope }
 
@@ -47,4 +48,36 @@ test "the rope sounds an octave higher for each third of the pillar" {
   for ratio in [0.5, 0.89, 1.12, 2.0] {
     expect strength_at(samples, pitch) > 2.0 * strength_at(samples, pitch * ratio)
   }
+}
+
+test "a knock, a spill and the thanks are each heard within 20 ms of their pulse" {
+  item = each(Item.all)
+  event = each(Event.knock(Knock { item, slot: 0, swing: 0 }), :spill(item), :thanks)
+  samples = listen([Cue { pulse: 31, event }])
+  expect samples[..124_000].all(sample => sample == 0)
+  expect samples[124_000..124_960].any(sample => sample.abs() > 1000)
+}
+
+test "each item has a pitch that the others lack" {
+  (item, pitch) = each((Item.bread, 146.8), (:dates, 3300.0), (:jar, 880.0))
+  strengths = Item.all.map(knocked => {
+    samples = listen([Cue { pulse: 0, event: :knock(Knock { item: knocked, slot: 0, swing: 0 }) }])
+    strength_at(samples[..12_000], pitch)
+  })
+
+  expect strengths.count(strength => strength > strengths[Int(item)] / 3.0) == 1
+}
+
+test "a wide swing carries the knocks from one ear to the other" {
+  loudest = [0, 4].map(slot => {
+    listen([Cue { pulse: 0, event: :knock(Knock { item: :bread, slot, swing: 60 }) }]).max() else 0
+  })
+
+  expect loudest[0] > 3 * loudest[1]
+}
+
+test "a pile of sounds doesn't clip" {
+  samples = listen(List.filled(6, Cue { pulse: 0, event: marked(:heave, 30) }))
+  expect samples.any(sample => sample.abs() > 30_000)
+  expect samples.all(sample => sample.abs() < 32_000)
 }

@@ -1,6 +1,8 @@
 // What each thing sounds like. Every clip begins at once, so that it's heard on its own beat. The
 // random numbers only roughen a timbre, and come from the caller's fixed seed.
+import math { tau }
 import random { Rng }
+import ./basket { Item }
 import ./rope { Height, pillar_cubits }
 import ./synth { Clip, Resonance, Tap }
 
@@ -89,4 +91,109 @@ pub fn slip(edit rng: Rng, height: Height) -> Clip {
 
   clip.ring(rasp, pulley[1..])
   clip.faded()
+}
+
+const loaf = [
+  Resonance { pitch: 146.8, decay: 0.06, gain: 0.2 },
+  Resonance { pitch: 251.0, decay: 0.03, gain: 0.12 },
+  Resonance { pitch: 470.0, decay: 0.012, gain: 0.08 },
+]
+
+const date_stones = [
+  Resonance { pitch: 1900.0, decay: 0.008, gain: 0.16 },
+  Resonance { pitch: 3300.0, decay: 0.006, gain: 0.13 },
+  Resonance { pitch: 5200.0, decay: 0.003, gain: 0.08 },
+]
+
+fn clay(pitch: F64) -> List<Resonance> {
+  [
+    Resonance { pitch, decay: 0.1, gain: 0.11 },
+    Resonance { pitch: pitch * 2.32, decay: 0.05, gain: 0.06 },
+    Resonance { pitch: pitch * 4.25, decay: 0.02, gain: 0.03 },
+  ]
+}
+
+// Returns taps that begin at `start`, fall at random over `seconds`, and weaken as they go.
+fn scatter(edit rng: Rng, start: F64, seconds: F64, count: Size) -> List<Tap> {
+  List.filled_by(count, index => {
+    progress = if index == 0 { 0.0 } else { (F64(index) + rng.float()) / F64(count) }
+    Tap { at: start + seconds * progress, strength: 1.0 - 0.8 * progress }
+  })
+}
+
+// Bread thuds, dates rattle, and the jar rings, on one note going out and another coming back.
+pub fn knock(edit rng: Rng, item: Item, is_going_out: Bool) -> Clip {
+  var clip = Clip(0.45)
+  tap = [Tap { at: 0.0, strength: 1.0 }]
+  match item {
+    :bread => clip.ring(tap, loaf)
+    :dates => clip.ring(scatter(edit rng, 0.0, 0.045, 3), date_stones)
+    :jar => clip.ring(tap, clay(pitch_of(if is_going_out { 36 } else { 43 })))
+  }
+
+  clip.faded()
+}
+
+// The item cracks against the rim, whistles down for a beat, and lands.
+pub fn spill(edit rng: Rng, item: Item) -> Clip {
+  var clip = Clip(1.7)
+  landing = 2.0 / 3.0
+  clip.ring([Tap { at: 0.0, strength: 0.8 }], date_stones)
+  clip.tone(
+    0.0,
+    landing,
+    [0.13],
+    progress => 2400.0 * (-1.6 * progress * progress - 0.4 * progress).exp2(),
+    progress => min(progress * 50.0, 1.0) * min((1.0 - progress) * 10.0, 1.0),
+  )
+
+  match item {
+    :bread => {
+      bounces = [(0.0, 1.5), (0.24, 0.9), (0.39, 0.5), (0.48, 0.25)]
+      clip.ring(bounces.map(((after, strength)) => Tap { at: landing + after, strength }), loaf)
+    }
+    :dates => clip.ring(scatter(edit rng, landing, 0.8, 26), date_stones)
+    :jar => shatter(edit clip, edit rng, landing)
+  }
+
+  clip.faded()
+}
+
+fn shatter(edit clip: Clip, edit rng: Rng, start: F64) {
+  clip.ring(scatter(edit rng, start, 0.06, 12), pulley)
+  for shard in scatter(edit rng, start, 0.45, 16) {
+    clip.ring([shard], clay(between(edit rng, 1500.0, 4200.0)))
+  }
+
+  for drop in scatter(edit rng, start + 0.2, 0.6, 6) {
+    pitch = between(edit rng, 450.0, 900.0)
+    clip.tone(
+      drop.at,
+      0.07,
+      [0.14 * drop.strength],
+      progress => pitch * (1.0 + progress),
+      progress => (progress * tau / 2.0).sin(),
+    )
+  }
+}
+
+// The hermit hums an amen, from the fourth down to the tonic. It's the same whatever has arrived.
+pub fn amen() -> Clip {
+  var clip = Clip(2.6)
+  for (start, seconds, note, gain) in [
+    (0.0, 0.8, 5, 1.0),
+    (0.67, 1.9, 0, 1.0),
+    (0.67, 1.9, 19, 0.2),
+  ] {
+    pitch = pitch_of(note)
+    clip.tone(
+      start,
+      seconds,
+      [0.15, 0.12, 0.07, 0.04, 0.02],
+      progress => pitch * (1.0 + 0.006 * progress * (tau * 5.0 * seconds * progress).sin()),
+      progress => gain * min(progress * seconds / 0.06, 1.0) * min((1.0 - progress) * 3.0, 1.0),
+    )
+  }
+
+  clip
 }
