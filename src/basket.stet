@@ -22,6 +22,14 @@ pub fn Basket.has(self, item: Item) -> Bool {
 
 pub fn Basket.items(self) -> List<Item> { Item.all.filter(item => @has(item)) }
 
+pub fn Basket.without(self, item: Item) -> Basket {
+  Basket {
+    bread: @bread and item != :bread,
+    dates: @dates and item != :dates,
+    jar: @jar and item != :jar,
+  }
+}
+
 // Returns a phrase such as "bread, dates and jar".
 pub fn list_items(items: [Item]) -> Text {
   last = items.last() else return "nothing"

@@ -2,13 +2,14 @@ import cli
 import io
 import ./ascent { Ascent }
 import ./basket { parse_basket }
+import ./card
 import ./examples { Example }
 import ./notation { parse_line }
 import ./score
 import ./sound
 import ./words
 
-// Hauls lunch up to a hermit on his pillar.
+// Hauls lunch up to a hermit on his pillar, and saves the ascent as music and as a safety card.
 data Options {
   marks: Text?,  // a line of marks: / haul, ^ heave, . hold, v slip, and a comma for a half hold
   basket: Text = "bread,dates,jar",  // what to send up, or "nothing"
@@ -28,18 +29,25 @@ fn plan(options: Options) -> Ascent {
   Ascent(parse_line(marks), parse_basket(options.basket))
 }
 
-fn save(ascent: Ascent, folder: Path) {
+// The old card goes first and the new one comes last. So even if this is cut short, a card is never
+// left beside the sound of some other ascent.
+fn save(ascent: Ascent, title: Str, folder: Path) {
   cues = score.cues(ascent)
+  picture = card.draw(ascent, cues, title)
   io.make_folders(folder)
+  _lock = io.lock("{folder}/")
+  io.remove("{folder}/card.svg")
   io.save_with("{folder}/sound.wav", add => sound.write(cues, add))
+  io.save("{folder}/card.svg", picture)
 }
 
 fn main() -> u8 {
   options = cli.read<Options>("lunch") catch e { return cli.report(e) }
   ascent = plan(options) catch e { return io.report(2, "lunch: {e}") }
   folder: Path = options.out?.path() else "ascent"
-  save(ascent, folder) catch e { return io.report(1, "lunch: {e}") }
+  title = options.example?.title else "Your Ascent"
+  save(ascent, title, folder) catch e { return io.report(1, "lunch: {e}") }
   Console.print(words.report(ascent))
-  Console.print("Saved sound.wav in {folder}.")
+  Console.print("Saved card.svg and sound.wav in {folder}.")
   0
 }

@@ -25,7 +25,7 @@ test "it reports each panel, each spill and what arrived" with scenarios {
         Your line was repeated until the basket arrived.
         Arrived: nothing.
         The hermit says: "A well-made basket. Thank you. It is good to be thought of."
-        Saved sound.wav in ascent.
+        Saved card.svg and sound.wav in ascent.
 
         """,
     }
@@ -59,6 +59,7 @@ test "it saves in the folder that's named, or says why it can't" with scenarios 
   with_tool(() => {
     expect run_command("^ --out a/b").exit_code == 0
     expect read_file_bytes("a/b/sound.wav")?.size == 44 + 7 * 128_000 * 4
+    expect read_file_bytes("a/b/card.svg") is some(card) and card.starts_with("<svg")
     write_file("taken", "")
     refused = run_command("^ --out taken")
     expect refused.exit_code == 1 and refused.stdout == "" and refused.stderr.contains("taken")

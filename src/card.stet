@@ -1,0 +1,122 @@
+// Lays out the safety card: a key, a numbered panel for each bar, and one for the hermit's thanks.
+import markup
+import ./ascent { Ascent }
+import ./basket { Basket, Item }
+import ./drawing { art, faint, icon, ink, red }
+import ./notation { Mark }
+import ./score { Cue, pulses_per_bar }
+import ./staff
+
+const columns = 4
+const margin = 40
+const gap = 20
+const panel_width = 340
+const staff_y = 40
+const panel_height = staff_y + staff.height
+const panels_y = 250
+const card_width = 2 * margin + columns * panel_width + (columns - 1) * gap
+
+pub fn draw(ascent: Ascent, cues: [Cue], title: Str) -> Text {
+  var panels = List<Html>(), aboard = ascent.packed
+  for bar in cues.chunks_by(cue => cue.pulse / pulses_per_bar) {
+    panels.push(panel(panels.size, bar, aboard))
+    for cue in bar {
+      if cue.event is :spill(item) { aboard = aboard.without(item) }
+    }
+  }
+
+  height = panels_y + panels.size.ceil_div(columns) * (panel_height + gap) + 40
+  card: Html = """
+    <svg xmlns='http://www.w3.org/2000/svg' width='{card_width}' height='{height}'
+      viewBox='0 0 {card_width} {height}' fill='{ink}'
+      font-family='Helvetica, Arial, Liberation Sans, sans-serif'>
+    <title>Lunch Up the Pillar: {title}</title>
+    {art}
+    <rect width='{card_width}' height='{height}' fill='#f4f0e6'/>
+    {heading(title)}
+    {key(ascent.packed)}
+    {panels}
+    <text x='{card_width / 2}' y='{height - 24}' text-anchor='middle' font-size='15' fill='{faint}'>Each
+      panel is one bar of four beats. Please do not remove this card from the pillar.</text>
+    </svg>
+
+    """
+  card.xml()
+}
+
+fn heading(title: Str) -> Html {
+  """
+    <rect width='{card_width}' height='104'/>
+    <rect y='104' width='{card_width}' height='8' fill='{red}'/>
+    <g fill='#fff'>
+      <text x='{margin}' y='68' font-size='44' font-weight='bold'>LUNCH UP THE PILLAR</text>
+      <g text-anchor='end' transform='translate({card_width - margin} 0)'>
+        <text y='42' font-size='15' letter-spacing='3'>FOR YOUR SAFETY AND HIS LUNCH</text>
+        <text y='76' font-size='28' font-weight='bold'>{title}</text>
+      </g>
+    </g>
+    """
+}
+
+table meaning(mark: Mark) -> Str {
+  :haul      => "up 1 cubit"
+  :heave     => "up 2, and roughly"
+  :hold      => "wait a beat"
+  :half_hold => "to syncopate"
+  :slip      => "down 1, and calmer"
+}
+
+fn key(packed: Basket) -> Html {
+  var entries = List<Html>()
+  for index, mark in Mark.all {
+    sign: Html = """
+      <text y='9' text-anchor='middle' font-family='DejaVu Sans Mono, Menlo, monospace'
+        font-size='25' font-weight='bold'>{mark.sign}</text>
+      """
+    entries.push(key_entry(index, sign, mark.title, meaning(mark)))
+  }
+
+  for index, item in Item.all {
+    note = if packed.has(item) { "spills past {item.limit}°" } else { "not packed" }
+    opacity = if packed.has(item) { 1.0 } else { 0.25 }
+    picture: Html = "<g opacity='{opacity}'>{icon(item, 0, 0, 1.15)}</g>"
+    entries.push(key_entry(Mark.all.size + index, picture, item.name, note))
+  }
+
+  """
+    {entries}
+    <text x='{margin}' y='223' font-size='17'>Pulls that match the swing widen it, and are numbered in
+      <tspan fill='{red}' font-weight='bold'>red</tspan>. Near the top, the basket swings once a beat:
+      syncopate. Dots are the knocks that you hear. In the event of a spill, a red ring marks the pull
+      to blame.</text>
+    """
+}
+
+fn key_entry(index: Int, picture: Html, name: Str, note: Str) -> Html {
+  """
+    <g transform='translate({margin + 22 + 180 * index} 160)'>
+      <circle r='22' fill='#fff' stroke='{ink}' stroke-width='1.5'/>{picture}
+      <text x='31' y='-3' font-size='17' font-weight='bold'>{name}</text>
+      <text x='31' y='15' font-size='13' fill='{faint}'>{note}</text>
+    </g>
+    """
+}
+
+fn panel(index: Int, cues: [Cue], aboard: Basket) -> Html {
+  x = margin + index % columns * (panel_width + gap)
+  y = panels_y + index / columns * (panel_height + gap)
+  has_spill = cues.any(cue => cue.event is :spill(_))
+  edge = if has_spill { red } else { ink }
+  """
+    <g class='panel' transform='translate({x} {y})'>
+      <rect width='{panel_width}' height='{panel_height}' fill='#fff'/>
+      <g transform='translate(0 {staff_y})'>{staff.draw(cues, aboard)}</g>
+      <rect width='{panel_width}' height='{panel_height}' rx='3' fill='none' stroke='{edge}'
+        stroke-width='{if has_spill { 5 } else { 2 }}'/>
+      <path d='M0 0 h44 v26 a10 10 0 0 1 -10 10 h-34Z' fill='{edge}'/>
+      <text class='number' x='22' y='26' text-anchor='middle' font-size='{if index < 999 { 22 } else { 16 }}'
+        font-weight='bold' fill='#fff'>{index + 1}</text>
+    </g>
+
+    """
+}

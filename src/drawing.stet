@@ -1,0 +1,25 @@
+// The card's colors, and the shapes that its parts share.
+import markup
+import ./basket { Item }
+
+pub const ink = "#1d2c47"
+pub const faint = "#66738a"
+pub const red = "#d9232e"
+
+pub const art: Html = embed "art.svg"
+
+pub table color(item: Item) -> Str {
+  :bread => "#b97a24"
+  :dates => "#77304a"
+  :jar   => "#1d869c"
+}
+
+pub fn icon(item: Item, x: Int, y: Int, scale: F64 = 1.0, turn: Int = 0) -> Html {
+  shape: Html = match item {
+    :bread => "<use href='#bread'/>"
+    :dates => "<use href='#dates'/>"
+    :jar => "<use href='#jar'/>"
+  }
+
+  "<g transform='translate({x} {y}) rotate({turn}) scale({scale})'>{shape}</g>"
+}
