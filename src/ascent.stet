@@ -12,6 +12,8 @@ pub data Step { mark: Mark, tick: Int, before: Rope, after: Rope }
 
 pub fn Step.bar(self) -> Int { @tick / ticks_per_bar }
 
+pub fn Step.has_arrived(self) -> Bool { @after.height == pillar_cubits }
+
 pub type ClimbError = never_arrives | too_long
 
 pub ClimbError is Shown {

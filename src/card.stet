@@ -1,25 +1,27 @@
 // Lays out the safety card: a key, a numbered panel for each bar, and one for the hermit's thanks.
 import markup
 import ./ascent { Ascent }
+import ./bar { Bar }
 import ./basket { Basket, Item }
 import ./drawing { art, faint, icon, ink, red }
 import ./notation { Mark }
+import ./scene
 import ./score { Cue, pulses_per_bar }
 import ./staff
 
 const columns = 4
 const margin = 40
 const gap = 20
-const panel_width = 340
-const staff_y = 40
+const panel_width = scene.width
+const staff_y = scene.height + 54
 const panel_height = staff_y + staff.height
-const panels_y = 250
+const panels_y = 268
 const card_width = 2 * margin + columns * panel_width + (columns - 1) * gap
 
 pub fn draw(ascent: Ascent, cues: [Cue], title: Str) -> Text {
   var panels = List<Html>(), aboard = ascent.packed
   for bar in cues.chunks_by(cue => cue.pulse / pulses_per_bar) {
-    panels.push(panel(panels.size, bar, aboard))
+    panels.push(panel(panels.size, bar, ascent.packed, aboard))
     for cue in bar {
       if cue.event is :spill(item) { aboard = aboard.without(item) }
     }
@@ -60,10 +62,10 @@ fn heading(title: Str) -> Html {
 
 table meaning(mark: Mark) -> Str {
   :haul      => "up 1 cubit"
-  :heave     => "up 2, and roughly"
+  :heave     => "up 2, roughly"
   :hold      => "wait a beat"
   :half_hold => "to syncopate"
-  :slip      => "down 1, and calmer"
+  :slip      => "down 1, calmer"
 }
 
 fn key(packed: Basket) -> Html {
@@ -85,10 +87,11 @@ fn key(packed: Basket) -> Html {
 
   """
     {entries}
-    <text x='{margin}' y='223' font-size='17'>Pulls that match the swing widen it, and are numbered in
-      <tspan fill='{red}' font-weight='bold'>red</tspan>. Near the top, the basket swings once a beat:
-      syncopate. Dots are the knocks that you hear. In the event of a spill, a red ring marks the pull
-      to blame.</text>
+    <text x='{margin}' y='218' font-size='17'>A pull that matches the swing widens it, and its number
+      is <tspan fill='{red}' font-weight='bold'>red</tspan>. Near the top the basket swings once a beat,
+      so syncopate. Keep the red arrows on the green.</text>
+    <text x='{margin}' y='243' font-size='17'>The dots are the knocks that you hear. In the event of a
+      spill, its dots will end at a cross, and a red ring will appear around the pull to blame.</text>
     """
 }
 
@@ -102,14 +105,21 @@ fn key_entry(index: Int, picture: Html, name: Str, note: Str) -> Html {
     """
 }
 
-fn panel(index: Int, cues: [Cue], aboard: Basket) -> Html {
+fn panel(index: Int, cues: [Cue], packed: Basket, aboard: Basket) -> Html {
   x = margin + index % columns * (panel_width + gap)
   y = panels_y + index / columns * (panel_height + gap)
   has_spill = cues.any(cue => cue.event is :spill(_))
   edge = if has_spill { red } else { ink }
+  picture: Html = if cues.any(cue => cue.event is :thanks) {
+    ""
+  } else {
+    scene.draw(Bar(cues, aboard), packed)
+  }
+
   """
     <g class='panel' transform='translate({x} {y})'>
       <rect width='{panel_width}' height='{panel_height}' fill='#fff'/>
+      {picture}
       <g transform='translate(0 {staff_y})'>{staff.draw(cues, aboard)}</g>
       <rect width='{panel_width}' height='{panel_height}' rx='3' fill='none' stroke='{edge}'
         stroke-width='{if has_spill { 5 } else { 2 }}'/>

@@ -41,3 +41,13 @@ test "steady hauling is ringed on the second beat of panels 9 and 10" {
   expect find_all(card, "blame", "cx") == [(9, "118"), (10, "118")]
   expect find_all(card, "number", "x").size == 11
 }
+
+test "the pictures and captions follow a spill" {
+  ascent = Ascent(parse_line("/"), full_basket)
+  panels = draw(ascent, score.cues(ascent), "Test").split_text("class='panel'").list()
+  expect panels[1].contains("Haul hand over hand.") and panels[1].contains("#hauling")
+  expect panels[9].contains("Spilled: the jar.")
+  expect panels[9].contains("34 cubits up. The ringed haul is to blame.")
+  expect not panels[9].contains("#spilled-jar")
+  expect panels[10].contains("#spilled-jar") and not panels[10].contains("#jar")
+}

@@ -1,6 +1,6 @@
 // The card's colors, and the shapes that its parts share.
 import markup
-import ./basket { Item }
+import ./basket { Basket, Item }
 
 pub const ink = "#1d2c47"
 pub const faint = "#66738a"
@@ -22,4 +22,20 @@ pub fn icon(item: Item, x: Int, y: Int, scale: F64 = 1.0, turn: Int = 0) -> Html
   }
 
   "<g transform='translate({x} {y}) rotate({turn}) scale({scale})'>{shape}</g>"
+}
+
+// The basket hangs from the origin, and is 68 tall.
+pub fn hanging_basket(contents: Basket) -> Html {
+  items = contents.items().map(item => match item {
+    :bread => icon(item, -17, 39)
+    :dates => icon(item, 19, 39, 0.9)
+    :jar => icon(item, 3, 33, 1.15)
+  })
+
+  "<use href='#handle'/>{items}<use href='#wicker'/>"
+}
+
+// `path` is an SVG path, and the arrowhead goes at its end.
+pub fn red_arrow(path: Str) -> Html {
+  "<path d='{path}' fill='none' stroke='{red}' stroke-width='4' marker-end='url(#arrowhead)'/>"
 }

@@ -2,7 +2,7 @@
 // this one list, and neither works out a time for itself, so they can't disagree.
 import ./ascent { Ascent, Step, ticks_per_bar }
 import ./basket { Item }
-import ./rope { Rope, pillar_cubits }
+import ./rope { Rope }
 
 // A pulse is the finest unit of time. There are eight to a beat, and so eight to the quickest
 // swing.
@@ -37,7 +37,7 @@ fn knocks(ascent: Ascent) -> List<Cue> {
   for item in ascent.packed.items() {
     for step in ascent.steps[..ascent.blame(item) else ascent.steps.size] {
       // The basket is quiet on the ground, and in the hermit's hands.
-      if step.after.height == 0 or step.after.height == pillar_cubits { continue }
+      if step.after.height == 0 or step.has_arrived() { continue }
       found += knocks_in_tick(item, step.after, step.tick)
       if step.mark.ticks == 2 {
         found += knocks_in_tick(item, step.after.after_tick(), step.tick + 1)

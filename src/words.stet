@@ -1,7 +1,9 @@
 // What is said about an ascent, on the card and in the terminal.
 import ./ascent { Ascent, Spill, ticks_per_bar }
+import ./bar { Bar }
 import ./basket { Basket, list_items }
 import ./notation { write_line }
+import ./rope { pace_at }
 
 // The hermit is told only what arrived, so he can't complain of what didn't.
 pub fn thanks(arrived: Basket) -> Str { thanks_for(arrived.bread, arrived.dates, arrived.jar) }
@@ -15,6 +17,38 @@ table thanks_for(bread: Bool, dates: Bool, jar: Bool) -> Str {
   false | true  | false => "Dates. Thank you. I shall make each one last."
   false | false | true  => "Water. Thank you. Nothing is better at this hour."
   false | false | false => "A well-made basket. Thank you. It is good to be thought of."
+}
+
+// The first line of a panel's caption.
+pub fn instruction(bar: Bar) -> Text {
+  shown = bar.shown
+  if not bar.spilled.is_empty() { return "Spilled: the {list_items(bar.spilled)}." }
+  if shown.has_arrived() { return "Bring the basket within his reach." }
+  if shown.mark == :slip { return "Let the rope slip. Breathe normally." }
+  if not shown.mark.is_pull() { return "Hold, and remain calm." }
+  if bar.steps.any(step => step.mark.is_pull() and step.tick % 2 == 1) {
+    return "Pull off the beat."
+  }
+
+  if bar.most_fragile() is some(item) and 2 * shown.after.width() > item.limit {
+    return "Mind the {item.name}."
+  }
+
+  if bar.steps.any(step => pace_at(step.after.height).beats < step.after.pace.beats) {
+    return "Expect a quicker swing."
+  }
+
+  if shown.mark == :heave { "Heave with a straight back." } else { "Haul hand over hand." }
+}
+
+pub fn small_print(bar: Bar) -> Text {
+  rope = bar.shown.after
+  height = "{rope.height.with_noun("cubit", "cubits")} up."
+  match bar.spilled.size {
+    0 => "{height} A swing takes {rope.pace.beats.with_noun("beat", "beats")}."
+    1 => "{height} The ringed {bar.shown.mark.title} is to blame."
+    else => "{height} The ringed pulls are to blame."
+  }
 }
 
 // Says where in the written line the pull is, since that's what its writer has to change.

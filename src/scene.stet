@@ -1,0 +1,143 @@
+// The picture in a panel: the whole pillar, a close-up of the basket, and a caption.
+import markup
+import ./bar { Bar }
+import ./basket { Basket, Item }
+import ./drawing { faint, hanging_basket, icon, ink, red, red_arrow }
+import ./notation { Mark }
+import ./rope { pillar_cubits }
+import ./words
+
+pub const width = 340
+pub const height = 300
+
+// These places have to match art.svg.
+const ground_y = 276
+const pulley_x = 224
+const pulley_y = 46
+const novice_x = 96
+
+pub fn draw(bar: Bar, packed: Basket) -> Html {
+  lost = packed.items().filter(item => not bar.kept.has(item) and not bar.spilled.has(item))
+  caption_color = if bar.spilled.is_empty() { ink } else { red }
+  """
+    <use href='#landscape'/>
+    {lost.map(debris)}{novice(bar.shown.mark)}{basket_on_rope(bar)}{close_up(bar)}
+    <text x='14' y='{height + 25}' font-size='17' font-weight='bold'
+      fill='{caption_color}'>{words.instruction(bar)}</text>
+    <text x='14' y='{height + 44}' font-size='13' fill='{faint}'>{words.small_print(bar)}</text>
+    """
+}
+
+table landing_x(item: Item) -> Int {
+  :bread => 246
+  :dates => 218
+  :jar   => 188
+}
+
+fn debris(item: Item) -> Html {
+  shape: Html = match item {
+    :bread => "<use href='#spilled-bread'/>"
+    :dates => "<use href='#spilled-dates'/>"
+    :jar => "<use href='#spilled-jar'/>"
+  }
+
+  "<g transform='translate({landing_x(item)} {ground_y + 9})'>{shape}</g>"
+}
+
+// The arrows beside the rope show which way it runs, and how hard.
+fn novice(mark: Mark) -> Html {
+  figure: Html = match mark {
+    :haul => "<use href='#hauling'/>{red_arrow("M53 -92 L38 -56")}"
+    :heave => "<use href='#heaving'/>{red_arrow("M53 -96 L30 -44")}{red_arrow("M67 -90 L44 -38")}"
+    :hold | :half_hold =>
+      "<use href='#holding'/><path d='M44 -66 v20 m10 0 v-20' stroke='{red}' stroke-width='5'/>"
+    :slip => "<use href='#slipping'/>{red_arrow("M42 -58 L57 -94")}"
+  }
+
+  (hand_x, hand_y) = match mark {
+    :haul => (18, -48)
+    :heave => (10, -37)
+    :hold | :half_hold => (17, -44)
+    :slip => (25, -62)
+  }
+
+  """
+    <g transform='translate({novice_x} {ground_y + 6})'>
+      <path d='M{pulley_x - 9 - novice_x} {pulley_y - 8 - ground_y} L{hand_x} {hand_y} Q{hand_x - 4} 4 38 2
+        c16 -2 16 -8 2 -7 s-12 8 6 9' fill='none' stroke='#5d4630' stroke-width='1.8'/>
+      {figure}
+    </g>
+    """
+}
+
+fn basket_on_rope(bar: Bar) -> Html {
+  rope = bar.shown.after
+  length = 14 + (pillar_cubits - rope.height) * 46 / 10
+
+  // A wide swing on a long rope is drawn narrower, so that it stays clear of the novice.
+  room = min(64.0 / F64(length), 1.0).asin()
+  angle = min(F64(rope.width()).to_radians(), room)
+  middle = F64(length + 22)
+  x = (F64(pulley_x) - middle * angle.sin()).to_int_clamped(0, width)
+  y = (F64(pulley_y) + middle * angle.cos()).to_int_clamped(0, height)
+  """
+    <path d='M{pulley_x} {pulley_y} V{y + 26}' stroke='{faint}' stroke-dasharray='2 4' opacity='0.6'/>
+    <g transform='translate({pulley_x} {pulley_y}) rotate({angle.to_degrees().to_fixed(1)})'>
+      <path d='M0 0 V{length}' stroke='#5d4630' stroke-width='1.8'/>
+      <g transform='translate(0 {length}) scale(0.48)'>{hanging_basket(bar.kept)}</g>
+    </g>
+    {bar.spilled.map(item => falling(item, x, y))}
+    """
+}
+
+fn falling(item: Item, from_x: Int, from_y: Int) -> Html {
+  x = landing_x(item)
+  y = (from_y + ground_y) / 2 + 18 * Int(item) - 22
+  """
+    {red_arrow("M{(from_x + x) / 2} {from_y + 18} Q{x} {from_y + 40} {x} {y} V{ground_y - 10}")}
+    <circle cx='{x}' cy='{y}' r='17' fill='#fff' stroke='{red}' stroke-width='2.5'/>
+    {icon(item, x, y, turn: 215)}
+    """
+}
+
+// The basket at its true tilt. The red arrows span the swing, and the green band is as wide as the
+// swing can get before something more spills.
+fn close_up(bar: Bar) -> Html {
+  swing = bar.shown.after.width()
+  band: Html = if bar.most_fragile() is some(item) {
+    "<path d='{arc(-item.limit, item.limit)}' fill='none' stroke='#a9dbb0' stroke-width='15'/>"
+  } else {
+    ""
+  }
+
+  arrows: Html = if swing > 0 {
+    "{red_arrow(arc(0, swing))}{red_arrow(arc(0, -swing))}"
+  } else {
+    ""
+  }
+
+  edge = if bar.spilled.is_empty() { ink } else { red }
+  """
+    <g transform='translate(88 102)'>
+      <circle r='68' fill='#fff'/>{band}
+      <g transform='rotate({swing})'>
+        <path d='M0 -68 V-34' stroke='#5d4630' stroke-width='3'/>
+        <g transform='translate(0 -34)'>{hanging_basket(bar.kept)}</g>
+      </g>
+      {arrows}
+      <circle r='68' fill='none' stroke='{edge}' stroke-width='2.5'/>
+      <text x='-32' y='-30' text-anchor='middle' font-size='17' font-weight='bold'
+        fill='{edge}'>{swing}°</text>
+    </g>
+    """
+}
+
+// A path along the bottom of the close-up. The angles are degrees to the right of straight down.
+fn arc(from: Int, to: Int) -> Text {
+  "M{on_dial(from)} A54 54 0 0 {if to > from { 0 } else { 1 }} {on_dial(to)}"
+}
+
+fn on_dial(degrees: Int) -> Text {
+  angle = F64(degrees).to_radians()
+  "{(54.0 * angle.sin()).to_fixed(1)} {(54.0 * angle.cos()).to_fixed(1)}"
+}
