@@ -3,6 +3,7 @@ import markup
 import ./ascent { Ascent }
 import ./bar { Bar }
 import ./basket { Basket, Item }
+import ./closing
 import ./drawing { art, faint, icon, ink, red }
 import ./notation { Mark }
 import ./scene
@@ -110,18 +111,22 @@ fn panel(index: Int, cues: [Cue], packed: Basket, aboard: Basket) -> Html {
   y = panels_y + index / columns * (panel_height + gap)
   has_spill = cues.any(cue => cue.event is :spill(_))
   edge = if has_spill { red } else { ink }
-  picture: Html = if cues.any(cue => cue.event is :thanks) {
-    ""
+
+  // The closing panel fills the rest of its row.
+  is_closing = cues.any(cue => cue.event is :thanks)
+  width = if is_closing { card_width - margin - x } else { panel_width }
+  picture = if is_closing {
+    closing.draw(aboard, width)
   } else {
     scene.draw(Bar(cues, aboard), packed)
   }
 
   """
     <g class='panel' transform='translate({x} {y})'>
-      <rect width='{panel_width}' height='{panel_height}' fill='#fff'/>
+      <rect width='{width}' height='{panel_height}' fill='#fff'/>
       {picture}
       <g transform='translate(0 {staff_y})'>{staff.draw(cues, aboard)}</g>
-      <rect width='{panel_width}' height='{panel_height}' rx='3' fill='none' stroke='{edge}'
+      <rect width='{width}' height='{panel_height}' rx='3' fill='none' stroke='{edge}'
         stroke-width='{if has_spill { 5 } else { 2 }}'/>
       <path d='M0 0 h44 v26 a10 10 0 0 1 -10 10 h-34Z' fill='{edge}'/>
       <text class='number' x='22' y='26' text-anchor='middle' font-size='{if index < 999 { 22 } else { 16 }}'

@@ -51,3 +51,13 @@ test "the pictures and captions follow a spill" {
   expect not panels[9].contains("#spilled-jar")
   expect panels[10].contains("#spilled-jar") and not panels[10].contains("#jar")
 }
+
+test "the last panel shows the hermit with just what arrived" (line: Line, packed: Basket) {
+  ascent = Ascent(line, packed) catch _ { return }
+  last =
+    draw(ascent, score.cues(ascent), "Test").split_text("class='panel'").last() else panic("empty")
+  expect last.contains("#hermit") and last.contains("Thank you.")
+  for item in Item.all {
+    expect last.contains("#{item.name}") == ascent.arrived().has(item)
+  }
+}

@@ -19,6 +19,8 @@ table thanks_for(bread: Bool, dates: Bool, jar: Bool) -> Str {
   false | false | false => "A well-made basket. Thank you. It is good to be thought of."
 }
 
+pub fn arrival(arrived: Basket) -> Text { "Arrived: {list_items(arrived.items())}." }
+
 // The first line of a panel's caption.
 pub fn instruction(bar: Bar) -> Text {
   shown = bar.shown
@@ -89,7 +91,7 @@ pub fn report(ascent: Ascent) -> Text {
     lines.push("The basket arrived with {unplayed.with_noun("mark", "marks")} left unplayed.")
   }
 
-  lines.push("Arrived: {list_items(ascent.arrived().items())}.")
+  lines.push(arrival(ascent.arrived()))
   lines.push("The hermit says: \"{thanks(ascent.arrived())}\"")
   lines.join("\n")
 }
