@@ -35,5 +35,7 @@ fn most_telling(steps: [Step]) -> Step {
     else steps[0]
 }
 
-// The item that a wider swing would spill next.
-pub fn Bar.most_fragile(self) -> Item? { @kept.items().min_by(item => item.limit) }
+// The item that spills at the moment shown, or else the one that a wider swing would spill next.
+pub fn Bar.item_at_risk(self) -> Item? {
+  @spilled.last() else @kept.items().min_by(item => item.limit)
+}

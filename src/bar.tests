@@ -11,7 +11,11 @@ test "a panel with a spill shows the pull to blame, though the swing grows wider
   bar = bar_of("/", 9)
   expect bar.spilled == [:jar] and bar.kept.items() == [:bread, :dates]
   expect bar.shown == bar.steps[1]
-  expect bar.most_fragile() == :dates
+  expect bar.item_at_risk() == :jar
+}
+
+test "without a spill, the most fragile item is the one at risk" {
+  expect bar_of("/", 1).item_at_risk() == :jar
 }
 
 test "a panel can have several spills" { expect bar_of("^", 5).spilled == [:dates, :bread] }

@@ -63,7 +63,7 @@ fn heading(title: Str) -> Html {
 
 table meaning(mark: Mark) -> Str {
   :haul      => "up 1 cubit"
-  :heave     => "up 2, roughly"
+  :heave     => "up 2, with a jolt"
   :hold      => "wait a beat"
   :half_hold => "to syncopate"
   :slip      => "down 1, calmer"
@@ -88,11 +88,11 @@ fn key(packed: Basket) -> Html {
 
   """
     {entries}
-    <text x='{margin}' y='218' font-size='17'>A pull that matches the swing widens it, and its number
-      is <tspan fill='{red}' font-weight='bold'>red</tspan>. Near the top the basket swings once a beat,
+    <text x='{margin}' y='218' font-size='17'>Pulls that match the swing widen it, and a number in
+      <tspan fill='{red}' font-weight='bold'>red</tspan> means wider. Near the top the basket swings once a beat,
       so syncopate. Keep the red arrows on the green.</text>
     <text x='{margin}' y='243' font-size='17'>The dots are the knocks that you hear. In the event of a
-      spill, its dots will end at a cross, and a red ring will appear around the pull to blame.</text>
+      spill, the dots will end at a cross, and a red ring will appear around the pull to blame.</text>
     """
 }
 

@@ -100,11 +100,11 @@ fn falling(item: Item, from_x: Int, from_y: Int) -> Html {
     """
 }
 
-// The basket at its true tilt. The red arrows span the swing, and the green band is as wide as the
-// swing can get before something more spills.
+// The basket at its true tilt. The red arrows span the swing, and the green band is as much of it
+// as the item at risk can bear.
 fn close_up(bar: Bar) -> Html {
   swing = bar.shown.after.width()
-  band: Html = if bar.most_fragile() is some(item) {
+  band: Html = if bar.item_at_risk() is some(item) {
     "<path d='{arc(-item.limit, item.limit)}' fill='none' stroke='#a9dbb0' stroke-width='15'/>"
   } else {
     ""
@@ -126,7 +126,7 @@ fn close_up(bar: Bar) -> Html {
       </g>
       {arrows}
       <circle r='68' fill='none' stroke='{edge}' stroke-width='2.5'/>
-      <text x='-32' y='-30' text-anchor='middle' font-size='17' font-weight='bold'
+      <text y='87' text-anchor='middle' font-size='17' font-weight='bold'
         fill='{edge}'>{swing}°</text>
     </g>
     """

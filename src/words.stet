@@ -32,7 +32,7 @@ pub fn instruction(bar: Bar) -> Text {
     return "Pull off the beat."
   }
 
-  if bar.most_fragile() is some(item) and 2 * shown.after.width() > item.limit {
+  if bar.item_at_risk() is some(item) and 2 * shown.after.width() > item.limit {
     return "Mind the {item.name}."
   }
 
