@@ -1,5 +1,7 @@
 // These tests run the real main on a simulated machine.
-import server/scenarios { CommandResult, read_file_bytes, run_command, write_file }
+import server/scenarios {
+  CommandResult, check_concurrent, read_file_bytes, run_command, write_file,
+}
 
 fn with_tool(scene: fn()) { scenarios.run(main, autostart: false, scene) }
 
@@ -63,5 +65,28 @@ test "it saves in the folder that's named, or says why it can't" with scenarios 
     write_file("taken", "")
     refused = run_command("^ --out taken")
     expect refused.exit_code == 1 and refused.stdout == "" and refused.stderr.contains("taken")
+  })
+}
+
+// Both files have to come from the same run. The runs differ in length, so their sizes tell.
+fn sizes_in(folder: Str) -> (Int?, Int?) {
+  (read_file_bytes("{folder}/card.svg")?.size, read_file_bytes("{folder}/sound.wav")?.size)
+}
+
+test "two runs at once leave the card and the sound of one of them" with scenarios {
+  with_tool(() => check_concurrent("^ -b nothing", "^^^^^^^. -b nothing"))
+}
+
+test "whatever fails, a card is never left beside another ascent's sound" with scenarios {
+  with_tool(() => {
+    (first, second) = ("^ -b nothing", "^^^^^^^. -b nothing")
+    expect run_command("{second} -o apart").exit_code == 0
+    expect run_command(first).exit_code == 0
+    (old_pair, new_pair) = (sizes_in("ascent"), sizes_in("apart"))
+    expect old_pair.0 != new_pair.0 and old_pair.1 != new_pair.1
+
+    exit_code = simulate(() => run_command(second).exit_code)
+    pair = sizes_in("ascent")
+    expect pair == new_pair or exit_code != 0 and (pair == old_pair or pair.0 is none)
   })
 }
