@@ -25,10 +25,50 @@ pub ClimbError is Shown {
   }
 }
 
+// The swing begins still, and nothing changes it but the marks.
+spec fn follows_from_marks(steps: [Step]) -> Bool {
+  every at in 0..steps.size {
+    steps[at].after == steps[at].before.after_mark(steps[at].mark)
+      and steps[at].before.swing == if at == 0 { 0 } else { steps[at - 1].after.swing }
+  }
+}
+
+spec fn spills_the_jar(steps: [Step]) -> Bool {
+  any step in steps { step.after.width() > Item.jar.limit }
+}
+
+// Why a line that stays on the beat can't keep the jar. The swing has turned quick by 33 cubits.
+// From there each cubit gained adds at least 6 degrees the same way, and 7 of those are more than
+// the 40 degrees between the jar's limits on either side.
+spec fn is_doomed(rope: Rope) -> Bool {
+  rope.phase % 2 == 0 and rope.width() <= 20 and match rope.pace {
+    :slow => rope.height <= 9 + rope.phase
+    :easy => rope.height <= 19 + rope.phase
+    :brisk => rope.height <= 29 + rope.phase
+    :quick => rope.swing >= 6 * (rope.height - 33) - 20
+  }
+}
+
 // The line is played again from its start as often as it takes. What's in the basket has no say.
 pub fn climb(line: Line) -> List<Step> {
+  claim if succeeds { result.size > 0 and result[result.size - 1].has_arrived() }
+  claim if succeeds {
+    every at in 0..result.size { result[at].mark == line[at % line.size] }
+  }
+
+  claim if succeeds { follows_from_marks(result) }
+
+  // You have to syncopate to save the jar.
+  claim if succeeds and not line.has(:half_hold) { spills_the_jar(result) }
+
   var steps = List<Step>(), rope = Rope {}, tick = 0, height_last_time = 0
   while rope.height < pillar_cubits {
+    invariant rope.swing == if steps.is_empty() { 0 } else { steps[steps.size - 1].after.swing }
+    invariant rope.height == if steps.is_empty() { 0 } else { steps[steps.size - 1].after.height }
+    invariant every at in 0..steps.size { steps[at].mark == line[at % line.size] }
+    invariant follows_from_marks(steps)
+    invariant line.has(:half_hold) or spills_the_jar(steps) or is_doomed(rope)
+
     index = steps.size % line.size
     if index == 0 and not steps.is_empty() {
       if rope.height <= height_last_time { fail ClimbError.never_arrives }
@@ -52,6 +92,9 @@ pub type Ascent {
   pub readonly packed: Basket,
   pub readonly steps: List<Step>,
 }
+  claim @steps.size > 0 and follows_from_marks(@steps)
+  claim every at in 0..@steps.size { @steps[at].mark == @line[at % @line.size] }
+  claim @line.has(:half_hold) or spills_the_jar(@steps)
 
 pub fn Ascent.new(take line: Line, packed: Basket) -> Ascent {
   steps = climb(line)
@@ -60,11 +103,31 @@ pub fn Ascent.new(take line: Line, packed: Basket) -> Ascent {
 
 // Returns the index of the step that spills the item, if one does.
 pub fn Ascent.blame(self, item: Item) -> Int? {
+  // The blame falls on a pull, which was the first to take the swing past the item's limit.
+  claim if result is some(at) {
+    @packed.has(item)
+      and 0 <= at < @steps.size
+      and @steps[at].mark.is_pull()
+      and @steps[at].before.width() <= item.limit < @steps[at].after.width()
+      and every earlier in 0..at { @steps[earlier].after.width() <= item.limit }
+  }
+
+  // No spill goes without blame.
+  claim if result is none and @packed.has(item) {
+    every step in @steps { step.after.width() <= item.limit }
+  }
+
   if not @packed.has(item) { return none }
   @steps.find_where(step => step.after.width() > item.limit)
 }
 
 pub fn Ascent.arrived(self) -> Basket {
+  claim every item: Item {
+    result.has(item) == (@packed.has(item) and @blame(item) is none)
+  }
+
+  claim if result.jar { @line.has(:half_hold) }
+
   Basket {
     bread: @packed.bread and @blame(:bread) is none,
     dates: @packed.dates and @blame(:dates) is none,
@@ -76,6 +139,14 @@ pub data Spill { item: Item, index: Int, step: Step }
 
 // Returns the spills in the order that they happen.
 pub fn Ascent.spills(self) -> List<Spill> {
+  claim every spill in result {
+    @blame(spill.item) == spill.index and spill.step == @steps[spill.index]
+  }
+
+  claim every item: Item {
+    (@blame(item) is not none) == result.any(spill => spill.item == item)
+  }
+
   Item.all
     .filter_map(item => @blame(item).map(index => Spill { item, index, step: @steps[index] }))
     .sorted_by(spill => spill.index)
