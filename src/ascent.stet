@@ -33,6 +33,13 @@ spec fn follows_from_marks(steps: [Step]) -> Bool {
   }
 }
 
+// Each mark is over before any later one begins.
+spec fn is_in_time(steps: [Step]) -> Bool {
+  every later in 0..steps.size {
+    every at in 0..later { steps[at].tick + steps[at].mark.ticks <= steps[later].tick }
+  }
+}
+
 spec fn spills_the_jar(steps: [Step]) -> Bool {
   any step in steps { step.after.width() > Item.jar.limit }
 }
@@ -56,7 +63,7 @@ pub fn climb(line: Line) -> List<Step> {
     every at in 0..result.size { result[at].mark == line[at % line.size] }
   }
 
-  claim if succeeds { follows_from_marks(result) }
+  claim if succeeds { follows_from_marks(result) and is_in_time(result) }
 
   // You have to syncopate to save the jar.
   claim if succeeds and not line.has(:half_hold) { spills_the_jar(result) }
@@ -66,7 +73,8 @@ pub fn climb(line: Line) -> List<Step> {
     invariant rope.swing == if steps.is_empty() { 0 } else { steps[steps.size - 1].after.swing }
     invariant rope.height == if steps.is_empty() { 0 } else { steps[steps.size - 1].after.height }
     invariant every at in 0..steps.size { steps[at].mark == line[at % line.size] }
-    invariant follows_from_marks(steps)
+    invariant follows_from_marks(steps) and is_in_time(steps)
+    invariant every step in steps { step.tick + step.mark.ticks <= tick }
     invariant line.has(:half_hold) or spills_the_jar(steps) or is_doomed(rope)
 
     index = steps.size % line.size
@@ -92,7 +100,7 @@ pub type Ascent {
   pub readonly packed: Basket,
   pub readonly steps: List<Step>,
 }
-  claim @steps.size > 0 and follows_from_marks(@steps)
+  claim @steps.size > 0 and follows_from_marks(@steps) and is_in_time(@steps)
   claim every at in 0..@steps.size { @steps[at].mark == @line[at % @line.size] }
   claim @line.has(:half_hold) or spills_the_jar(@steps)
 

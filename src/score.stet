@@ -24,8 +24,26 @@ pub data Knock { item: Item, slot: Int, swing: Int }
 pub type Event = mark(Step) | knock(Knock) | spill(Item) | thanks
 pub data Cue { pulse: Int, event: Event }
 
+// An item knocks only if it was packed, and only before the pull that spills it.
+spec fn may_sound(ascent: Ascent, cue: Cue) -> Bool {
+  :knock(knock) = cue.event else return true
+  ascent.packed.has(knock.item)
+    and if ascent.blame(knock.item) is some(at) {
+      cue.pulse < ascent.steps[at].tick * pulses_per_tick
+    }
+}
+
 // Returns the cues in order. The ascent's bars are followed by a closing one, for the hermit.
 pub fn cues(ascent: Ascent) -> List<Cue> {
+  claim every cue in result { may_sound(ascent, cue) }
+
+  // A spill comes at the very moment of the pull to blame.
+  claim every cue in result {
+    if cue.event is :spill(item) {
+      ascent.blame(item) is some(at) and cue.pulse == ascent.steps[at].tick * pulses_per_tick
+    }
+  }
+
   marks = ascent.steps.map(step => Cue { pulse: step.tick * pulses_per_tick, event: :mark(step) })
   spills = ascent.spills()
     .map(spill => Cue { pulse: spill.step.tick * pulses_per_tick, event: :spill(spill.item) })
@@ -33,6 +51,8 @@ pub fn cues(ascent: Ascent) -> List<Cue> {
 }
 
 fn knocks(ascent: Ascent) -> List<Cue> {
+  claim every cue in result { cue.event is :knock(_) and may_sound(ascent, cue) }
+
   var found = List<Cue>()
   for item in ascent.packed.items() {
     for step in ascent.steps[..ascent.blame(item) else ascent.steps.size] {
@@ -49,6 +69,10 @@ fn knocks(ascent: Ascent) -> List<Cue> {
 }
 
 fn knocks_in_tick(item: Item, rope: Rope, tick: Int) -> List<Cue> {
+  claim every cue in result {
+    cue.event is :knock(knock) and knock.item == item and cue.pulse < (tick + 1) * pulses_per_tick
+  }
+
   var found = List<Cue>()
   for offset in 0..pulses_per_tick {
     into_swing = rope.phase * pulses_per_tick + offset
