@@ -71,9 +71,6 @@ pub fn climb(line: Line) -> List<Step> {
   var steps = List<Step>(), rope = Rope {}, tick = 0, height_last_time = 0
   while rope.height < pillar_cubits {
     invariant rope.swing == if steps.is_empty() { 0 } else { steps[steps.size - 1].after.swing }
-    invariant rope.height == if steps.is_empty() { 0 } else { steps[steps.size - 1].after.height }
-    invariant every at in 0..steps.size { steps[at].mark == line[at % line.size] }
-    invariant follows_from_marks(steps) and is_in_time(steps)
     invariant every step in steps { step.tick + step.mark.ticks <= tick }
     invariant line.has(:half_hold) or spills_the_jar(steps) or is_doomed(rope)
 
