@@ -18,3 +18,20 @@
    syncopating can save it.
 6. The higher the basket, the higher the rope's note and the quicker the swing.
 7. The hermit gives thanks for whatever arrives, even an empty basket, and blames nobody.
+
+## Other rules
+- The tempo is 90 beats a minute. The sound is 16-bit stereo at 48 kHz.
+- A swing keeps the pace that it began with, so a new pace comes up to a swing late.
+- A pull against the swing that's stronger than the swing starts it the other way.
+- Holding doesn't calm the swing, and it never grows past 75°.
+- A slip on the ground takes its beat and goes nowhere. A slip on to the ground stills the basket.
+- What's packed, or has spilled, has no effect on the swing.
+- A hanging basket knocks softly even at 0°. It's quiet on the ground, and from the pull that brings
+  it to the top. That last pull can still spill something.
+- A spill is heard on the pull to blame, and lands a beat later.
+- In a closing bar, the bread, dates and jar that arrived knock once each on beats 1, 2 and 3, and
+  the hermit hums an amen on beat 4.
+- Marks that are left over at the top aren't played or drawn, and the report counts them.
+- An ascent of more than six hours is refused, since a WAV file can hold little more.
+- In `--basket`, `water` also means the jar, and naming an item twice is refused.
+- If saving fails, the folder may be left with a sound and no card.

@@ -1,6 +1,8 @@
 import ./ascent { Ascent }
 import ./basket { Item, full_basket }
+import ./card
 import ./notation { parse_line }
+import ./score
 
 fn play(example: Example) -> Ascent { Ascent(parse_line(example.marks), full_basket) }
 
@@ -15,4 +17,14 @@ test "the near disaster loses the jar, and comes within a degree of losing the d
   ascent = play(:near_disaster)
   expect ascent.arrived().items() == [:bread, :dates]
   expect ascent.steps.map(step => step.after.width()).max() == Item.dates.limit
+}
+
+const safe_card: [u8] = embed "../examples/safe.svg"
+const near_disaster_card: [u8] = embed "../examples/near-disaster.svg"
+
+// After a change to the card, play both examples and copy their cards there.
+test "the cards in examples/ are up to date" {
+  (example, saved) = each((Example.safe, safe_card), (Example.near_disaster, near_disaster_card))
+  ascent = play(example)
+  expect card.draw(ascent, score.cues(ascent), example.title).bytes == saved
 }
