@@ -69,6 +69,7 @@ Proved, for every line that the program accepts:
   calls for a slower swing.
 
 Only tested:
+- Reading the line and the basket, and that the score leaves out no mark, spill or knock.
 - That the card and the sound follow the score, and so agree. test/agreement.py reads real cards,
   and listens in the real sound for each mark, knock and spill.
 - When in each swing a pull matches it, against a plain model. The knocks' patterns and their
