@@ -46,6 +46,16 @@ pub fn Rope.matches_a_pull(self) -> Bool {
   if @is_in_first_half() { @swing >= 0 } else { @swing <= 0 }
 }
 
+// Where a mark takes the basket, as README.md gives it, if the pillar had no top.
+pub spec fn lifted(height: Int, mark: Mark) -> Int {
+  match mark {
+    :haul => height + 1
+    :heave => height + 2
+    :hold | :half_hold => height
+    :slip => max(height - 1, 0)
+  }
+}
+
 // Returns the rope as it is the moment that the mark is played.
 pub fn Rope.after_mark(self, mark: Mark) -> Rope {
   spec tug = mark.force * @pace.kick
@@ -59,6 +69,29 @@ pub fn Rope.after_mark(self, mark: Mark) -> Rope {
 
   // Nothing but a pull ever widens it.
   claim if not mark.is_pull() { result.width() <= @width() }
+
+  // A pull that's stronger than the swing starts it the other way.
+  claim if mark.is_pull() {
+    result.matches_a_pull() == (@matches_a_pull() or tug >= @width())
+  }
+
+  // A slip calms the swing without turning it around, and a hold changes nothing.
+  claim if mark == :slip {
+    result.swing
+      == if @height <= 1 or @width() <= @pace.kick {
+        0
+      } else if @swing > 0 {
+        @swing - @pace.kick
+      } else {
+        @swing + @pace.kick
+      }
+  }
+
+  claim if mark is :hold | :half_hold { result == self }
+
+  // A mark moves the basket, between the ground and the top, and leaves the swing's timing alone.
+  claim result.height == min(lifted(@height, mark), 40)
+  claim result.pace == @pace and result.phase == @phase
 
   height = (@height + mark.lift).clamp(0, pillar_cubits)
   swing = match mark {
@@ -75,6 +108,10 @@ pub fn Rope.after_mark(self, mark: Mark) -> Rope {
 // Returns the rope half a beat later.
 pub fn Rope.after_tick(self) -> Rope {
   claim result.swing == @swing and result.height == @height
+
+  // A swing runs its full length at one pace, and the next takes a beat less for each ten cubits.
+  claim result.phase == (@phase + 1) % (2 * @pace.beats)
+  claim result.pace.beats == if result.phase == 0 { max(4 - @height / 10, 1) } else { @pace.beats }
 
   if @phase + 1 < 2 * @pace.beats {
     Rope { ..self, phase: @phase + 1 }
