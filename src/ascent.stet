@@ -25,19 +25,47 @@ pub ClimbError is Shown {
   }
 }
 
-// The swing begins still, and nothing changes it but the marks.
-spec fn follows_from_marks(steps: [Step]) -> Bool {
-  every at in 0..steps.size {
-    steps[at].after == steps[at].before.after_mark(steps[at].mark)
-      and steps[at].before.swing == if at == 0 { 0 } else { steps[at - 1].after.swing }
+// The rope as this mark ends, and the next one begins.
+spec fn rope_at_end(step: Step) -> Rope {
+  if step.mark == :half_hold {
+    step.after.after_tick()
+  } else {
+    step.after.after_tick().after_tick()
   }
 }
 
-// Each mark is over before any later one begins.
+// The basket begins still, on the ground, and nothing changes the rope but the marks and the time
+// that they take.
+spec fn follows_from_marks(steps: [Step]) -> Bool {
+  every at in 0..steps.size {
+    steps[at].after == steps[at].before.after_mark(steps[at].mark)
+      and steps[at].before
+        == if at == 0 {
+          Rope { height: 0, swing: 0, pace: :slow, phase: 0 }
+        } else {
+          rope_at_end(steps[at - 1])
+        }
+  }
+}
+
+// The tick at which the last of these steps ends. Every mark takes a beat, but for a half hold.
+spec fn end_tick(steps: [Step]) -> Int {
+  last = steps.last() else return 0
+  last.tick + if last.mark == :half_hold { 1 } else { 2 }
+}
+
+// Each mark begins just as the one before it ends, so no two overlap.
 spec fn is_in_time(steps: [Step]) -> Bool {
   every later in 0..steps.size {
-    every at in 0..later { steps[at].tick + steps[at].mark.ticks <= steps[later].tick }
+    steps[later].tick == end_tick(steps[..later])
+      and every at in 0..later { steps[at].tick + steps[at].mark.ticks <= steps[later].tick }
   }
+}
+
+// The last step brings the basket to the hermit, and no other does.
+spec fn ends_on_arrival(steps: [Step]) -> Bool {
+  steps.size > 0
+    and every at in 0..steps.size { (steps[at].after.height == 40) == (at == steps.size - 1) }
 }
 
 spec fn spills_the_jar(steps: [Step]) -> Bool {
@@ -58,7 +86,7 @@ spec fn is_doomed(rope: Rope) -> Bool {
 
 // The line is played again from its start as often as it takes. What's in the basket has no say.
 pub fn climb(line: Line) -> List<Step> {
-  claim if succeeds { result.size > 0 and result[result.size - 1].has_arrived() }
+  claim if succeeds { ends_on_arrival(result) }
   claim if succeeds {
     every at in 0..result.size { result[at].mark == line[at % line.size] }
   }
@@ -70,7 +98,9 @@ pub fn climb(line: Line) -> List<Step> {
 
   var steps = List<Step>(), rope = Rope {}, tick = 0, height_last_time = 0
   while rope.height < pillar_cubits {
-    invariant rope.swing == if steps.is_empty() { 0 } else { steps[steps.size - 1].after.swing }
+    invariant rope == if steps.last() is some(last) { rope_at_end(last) } else { Rope {} }
+    invariant tick == end_tick(steps)
+    invariant every at in 0..steps.size - 1 { steps[at].after.height < 40 }
     invariant every step in steps { step.tick + step.mark.ticks <= tick }
     invariant line.has(:half_hold) or spills_the_jar(steps) or is_doomed(rope)
 
@@ -97,11 +127,13 @@ pub type Ascent {
   pub readonly packed: Basket,
   pub readonly steps: List<Step>,
 }
-  claim @steps.size > 0 and follows_from_marks(@steps) and is_in_time(@steps)
+  claim ends_on_arrival(@steps) and follows_from_marks(@steps) and is_in_time(@steps)
   claim every at in 0..@steps.size { @steps[at].mark == @line[at % @line.size] }
   claim @line.has(:half_hold) or spills_the_jar(@steps)
 
 pub fn Ascent.new(take line: Line, packed: Basket) -> Ascent {
+  claim if succeeds { result.line == line and result.packed == packed }
+
   steps = climb(line)
   Ascent { line, packed, steps }
 }
