@@ -1,8 +1,10 @@
 // Plays a line of marks until the basket reaches the hermit, and finds what spills on the way.
+part proofs/ascent
+
 import system
 import ./basket { Basket, Item }
 import ./notation { Line, Mark }
-import ./rope { Rope, pillar_cubits }
+import ./rope { Rope, lifted, pillar_cubits }
 
 pub const ticks_per_bar = 8         // A tick is half a beat.
 pub const max_ticks = 6 * 60 * 180  // Six hours, since a WAV file can hold little more.
@@ -84,6 +86,30 @@ spec fn is_doomed(rope: Rope) -> Bool {
   }
 }
 
+// How high the first `count` marks take the basket, if the line repeats forever on an endless
+// pillar.
+spec fn height_after(line: Line, count: Int) -> Int {
+  claim result >= 0
+
+  if count <= 0 {
+    0
+  } else {
+    lifted(height_after(line, count - 1), line[(count - 1) % line.size])
+  }
+}
+
+// How many ticks those marks take.
+spec fn ticks_after(line: Line, count: Int) -> Int {
+  if count <= 0 {
+    0
+  } else {
+    ticks_after(line, count - 1) + line[(count - 1) % line.size].ticks
+  }
+}
+
+// Six hours at 90 beats a minute.
+spec fn is_within_six_hours(tick: Int) -> Bool { tick < 2 * 90 * 60 * 6 }
+
 // The line is played again from its start as often as it takes. What's in the basket has no say.
 pub fn climb(line: Line) -> List<Step> {
   claim if succeeds { ends_on_arrival(result) }
@@ -96,21 +122,62 @@ pub fn climb(line: Line) -> List<Step> {
   // You have to syncopate to save the jar.
   claim if succeeds and not line.has(:half_hold) { spills_the_jar(result) }
 
+  // A line that's refused as never arriving really never would.
+  claim if fails ClimbError.never_arrives {
+    every count: Int { height_after(line, count) < 40 }
+  }
+
+  // A line is refused, for either reason, only if no mark brings it to the top within six hours.
+  claim if fails {
+    every at: Size {
+      if is_within_six_hours(ticks_after(line, at)) { height_after(line, at + 1) < 40 }
+    }
+  }
+
+  claim if succeeds { is_within_six_hours(result[result.size - 1].tick) }
+  claim terminates
+  claim never panics
+
   var steps = List<Step>(), rope = Rope {}, tick = 0, height_last_time = 0
   while rope.height < pillar_cubits {
     invariant rope == if steps.last() is some(last) { rope_at_end(last) } else { Rope {} }
-    invariant tick == end_tick(steps)
+    invariant tick == end_tick(steps) and tick == ticks_after(line, steps.size)
+    invariant rope.height == min(height_after(line, steps.size), 40)
+    invariant every count in 0..steps.size { height_after(line, count) < 40 }
+    invariant height_last_time == height_after(line, max(steps.size - 1, 0) / line.size * line.size)
+    invariant steps.size <= tick
     invariant every at in 0..steps.size - 1 { steps[at].after.height < 40 }
     invariant every step in steps { step.tick + step.mark.ticks <= tick }
     invariant line.has(:half_hold) or spills_the_jar(steps) or is_doomed(rope)
 
     index = steps.size % line.size
     if index == 0 and not steps.is_empty() {
-      if rope.height <= height_last_time { fail ClimbError.never_arrives }
+      if rope.height <= height_last_time {
+        prove (steps.size - 1) / line.size * line.size == steps.size - line.size
+        prove every count: Int { height_after(line, count) < 40 } by {
+          is_stuck(line, steps.size, count)
+        }
+
+        prove every at: Size { height_after(line, at + 1) < 40 } by {
+          is_stuck(line, steps.size, at + 1)
+        }
+
+        fail ClimbError.never_arrives
+      }
+
       height_last_time = rope.height
     }
 
-    if tick >= max_ticks { fail ClimbError.too_long }
+    if tick >= max_ticks {
+      prove every at: Size {
+        if at >= steps.size { ticks_after(line, at) >= tick }
+      } by {
+        time_runs_on(line, steps.size, at)
+      }
+
+      fail ClimbError.too_long
+    }
+
     mark = line[index]
     step = Step { mark, tick, before: rope, after: rope.after_mark(mark) }
     steps.push(step)
@@ -133,6 +200,7 @@ pub type Ascent {
 
 pub fn Ascent.new(take line: Line, packed: Basket) -> Ascent {
   claim if succeeds { result.line == line and result.packed == packed }
+  claim if climb(line) returns steps { succeeds and result.steps == steps }
 
   steps = climb(line)
   Ascent { line, packed, steps }
