@@ -55,3 +55,65 @@ test "every mark is played in order, and the thanks come last" (line: Line, pack
   expect score.map(cue => cue.pulse).is_sorted()
   expect score.last()?.event == :thanks
 }
+
+// A plain model of one item's knocks on the way up, as README.md describes them. It lays out a
+// whole swing at a time, and returns each knock's pulse and slot.
+fn model_knocks(line: Line, rhythm: Str) -> List<(Int, Int)> {
+  var heights = List<Int>(), height = 0  // The height at each pulse, until the basket arrives.
+  for count in 0..41 * line.size {
+    sign = line[count % line.size].sign
+    if sign == 'v' { height = max(height - 1, 0) }
+    if sign == '/' { height += 1 }
+    if sign == '^' { height += 2 }
+    if height >= 40 { break }
+    heights.grow_by(if sign == ',' { 4 } else { 8 }, height)
+  }
+
+  var found = List<(Int, Int)>(), began = 0
+  while began < heights.size {
+    beats = if began == 0 { 4 } else { 4 - heights[began - 1] / 10 }
+    for slot, stroke in rhythm.bytes {
+      pulse = began + slot * beats
+      if stroke == 'x' and pulse < heights.size and heights[pulse] > 0 { found.push((pulse, slot)) }
+    }
+
+    began += 8 * beats
+  }
+
+  found
+}
+
+fn expect_knocks_of_model(ascent: Ascent) {
+  score = cues(ascent).filter(cue => cue.pulse < 32 * ascent.bar_count())
+  for (item, rhythm) in [(Item.bread, "x...x..."), (:dates, ".x.x..x."), (:jar, "..x....x")] {
+    spill = ascent.blame(item).map(index => 4 * ascent.steps[index].tick)
+    due = model_knocks(ascent.line, rhythm)
+      .filter(((pulse, _)) => ascent.packed.has(item) and not (spill is some(end) and pulse >= end))
+    heard = score.filter_map(cue => {
+      :knock(knock) = cue.event else return none
+      if knock.item == item { (cue.pulse, knock.slot) } else { none }
+    })
+
+    expect heard == due
+  }
+}
+
+test "the knocks agree with a plain model" (line: Line, packed: Basket) {
+  expect_knocks_of_model(Ascent(line, packed) catch _ { return })
+}
+
+test "a long ascent knocks all the way up, and not while it's back on the ground" {
+  marks = each("/,", "/,".repeat(12) + "v".repeat(14) + "^,".repeat(20), "/" + ".".repeat(100))
+  expect_knocks_of_model(Ascent(parse_line(marks), full_basket))
+}
+
+test "each knock carries the swing that the latest mark left" (line: Line) {
+  var swing = 0
+  for cue in cues(Ascent(line, full_basket) catch _ { return }) {
+    if cue.event is :mark(step) {
+      swing = if step.has_arrived() { 0 } else { step.after.swing }
+    }
+
+    if cue.event is :knock(knock) { expect knock.swing == swing }
+  }
+}
