@@ -249,7 +249,7 @@ pub fn Ascent.spills(self) -> List<Spill> {
   }
 
   claim every item: Item {
-    (@blame(item) is not none) == result.any(spill => spill.item == item)
+    result.count(spill => spill.item == item) == Int(@blame(item) is not none)
   }
 
   Item.all

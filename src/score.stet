@@ -1,5 +1,7 @@
 // Lists everything that happens in the piece, and when. The card and the sound are both made from
 // this one list, and neither works out a time for itself, so they can't disagree.
+part score_rules, proofs/score
+
 import ./ascent { Ascent, Step, ticks_per_bar }
 import ./basket { Item }
 import ./rope { Rope }
@@ -24,111 +26,36 @@ pub data Knock { item: Item, slot: Int, swing: Int }
 pub type Event = mark(Step) | knock(Knock) | spill(Item) | thanks
 pub data Cue { pulse: Int, event: Event }
 
-// An item knocks only if it was packed, and only before the pull that spills it.
-spec fn may_sound(ascent: Ascent, cue: Cue) -> Bool {
-  :knock(knock) = cue.event else return true
-  ascent.packed.has(knock.item)
-    and if ascent.blame(knock.item) is some(at) {
-      cue.pulse < ascent.steps[at].tick * pulses_per_tick
-    }
-}
-
-// Whether one of the item's x's begins `offset` pulses from now. A slot is an eighth of a swing.
-spec fn is_on_pattern(item: Item, rope: Rope, offset: Int) -> Bool {
-  opaque
-
-  claim if result { 0 <= offset < 4 }
-
-  0 <= offset < 4 and any slot in 0..8 {
-    pattern(item)[slot] == 'x' and 4 * rope.phase + offset == slot * rope.pace.beats
-  }
-}
-
-// While the basket hangs, an item follows its pattern for as long as the mark lasts.
-spec fn is_due_during(step: Step, item: Item, pulse: Int) -> Bool {
-  offset = pulse - 4 * step.tick
-  0 < step.after.height < 40
-    and (is_on_pattern(item, step.after, offset)
-      or step.mark != :half_hold and is_on_pattern(item, step.after.after_tick(), offset - 4))
-}
-
-spec fn is_due_on_the_way(ascent: Ascent, item: Item, pulse: Int) -> Bool {
-  ascent.packed.has(item) and any at in 0..(ascent.blame(item) else ascent.steps.size) {
-    is_due_during(ascent.steps[at], item, pulse)
-  }
-}
-
-// The closing bar follows the one in which the basket arrives.
-spec fn closing_pulse(ascent: Ascent) -> Int {
-  32 * (ascent.steps[ascent.steps.size - 1].tick / 8 + 1)
-}
-
-spec fn is_set_down(ascent: Ascent, item: Item, pulse: Int) -> Bool {
-  beat = match item {
-    :bread => 0
-    :dates => 1
-    :jar => 2
-  }
-
-  ascent.packed.has(item)
-    and ascent.blame(item) is none
-    and pulse == closing_pulse(ascent) + 8 * beat
-}
-
-spec fn knock_count(cues: [Cue], item: Item, pulse: Int) -> Int {
-  cues.count(cue => cue.pulse == pulse and cue.event is :knock(knock) and knock.item == item)
-}
-
 // Returns the cues in order. The ascent's bars are followed by a closing one, for the hermit.
 pub fn cues(ascent: Ascent) -> List<Cue> {
   claim every cue in result { may_sound(ascent, cue) }
+  claim has_the_marks(ascent, result)
+  claim has_the_spills(ascent, result)
+  claim has_the_knocks(ascent, result)
+  claim has_the_thanks(ascent, result)
 
-  // A spill comes at the very moment of the pull to blame.
-  claim every cue in result {
-    if cue.event is :spill(item) {
-      ascent.blame(item) is some(at) and cue.pulse == ascent.steps[at].tick * pulses_per_tick
-    }
-  }
+  // The card and the sound each read the score once, from start to end.
+  claim every at in 1..result.size { result[at - 1].pulse <= result[at].pulse }
 
-  // Every knock that's due is there once, and there are no others.
-  claim every item: Item, pulse: Int {
-    knock_count(result, item, pulse)
-      == Int(is_due_on_the_way(ascent, item, pulse) or is_set_down(ascent, item, pulse))
-  }
-
-  marks = ascent.steps.map(step => Cue { pulse: step.tick * pulses_per_tick, event: :mark(step) })
-  spills = spill_cues(ascent)
-  prove every item: Item, pulse: Int { knock_count(marks, item, pulse) == 0 }
-  prove every item: Item, pulse: Int { knock_count(spills, item, pulse) == 0 }
-  prove every item: Item, pulse: Int {
-    not (is_due_on_the_way(ascent, item, pulse) and is_set_down(ascent, item, pulse))
-  } by {
-    knocks_end_before_closing(ascent, item, pulse)
-  }
-
-  (marks + spills + knocks(ascent) + closing_bar(ascent)).sorted_by(cue => cue.pulse)
+  (marks, spills) = (mark_cues(ascent), spill_cues(ascent))
+  (on_the_way, closing) = (knocks(ascent), closing_bar(ascent))
+  proof parts_make_a_whole(ascent, marks, spills, on_the_way, closing)
+  spec unsorted = marks + spills + on_the_way + closing
+  sorted = (marks + spills + on_the_way + closing).sorted_by(cue => cue.pulse)
+  proof order_is_ignored(ascent, unsorted, sorted)
+  sorted
 }
 
-proof fn knocks_end_before_closing(ascent: Ascent, item: Item, pulse: Int) {
-  claim if is_due_on_the_way(ascent, item, pulse) { pulse < closing_pulse(ascent) }
+fn mark_cues(ascent: Ascent) -> List<Cue> {
+  claim has_the_marks(ascent, result)
+  claim every cue in result { cue.event is :mark(_) and cue.pulse < closing_pulse(ascent) }
 
-  prove every step in ascent.steps {
-    if step.after.height < 40 {
-      step.tick + step.mark.ticks <= ascent.steps[ascent.steps.size - 1].tick
-    }
-  }
-
-  prove every step in ascent.steps {
-    if is_due_during(step, item, pulse) { pulse < closing_pulse(ascent) }
-  }
+  ascent.steps.map(step => Cue { pulse: step.tick * pulses_per_tick, event: :mark(step) })
 }
 
 fn spill_cues(ascent: Ascent) -> List<Cue> {
-  claim every cue in result {
-    cue.event is :spill(item)
-      and ascent.blame(item) is some(at)
-      and cue.pulse == ascent.steps[at].tick * pulses_per_tick
-  }
+  claim has_the_spills(ascent, result)
+  claim every cue in result { cue.event is :spill(_) and cue.pulse < closing_pulse(ascent) }
 
   ascent.spills()
     .map(spill => Cue { pulse: spill.step.tick * pulses_per_tick, event: :spill(spill.item) })
@@ -136,6 +63,7 @@ fn spill_cues(ascent: Ascent) -> List<Cue> {
 
 fn knocks(ascent: Ascent) -> List<Cue> {
   claim every cue in result { cue.event is :knock(_) and may_sound(ascent, cue) }
+  claim every cue in result { cue.pulse < closing_pulse(ascent) }
   claim every item: Item, pulse: Int {
     knock_count(result, item, pulse) == Int(is_due_on_the_way(ascent, item, pulse))
   }
@@ -205,6 +133,8 @@ fn closing_bar(ascent: Ascent) -> List<Cue> {
   claim every item: Item, pulse: Int {
     knock_count(result, item, pulse) == Int(is_set_down(ascent, item, pulse))
   }
+
+  claim has_the_thanks(ascent, result)
 
   start = ascent.bar_count() * pulses_per_bar
   set_down = ascent.arrived().items().map(item => Cue {
