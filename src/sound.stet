@@ -1,6 +1,7 @@
 // Mixes the score's cues into a WAV file.
 import math { tau }
 import random { Rng }
+import ./notation { Mark }
 import ./rope { widest_swing }
 import ./score { Cue, Event, Knock, pulses_per_bar }
 import ./synth { Clip }
@@ -56,7 +57,22 @@ fn Voice.mix_into(self, edit mix: [Frame]) {
   }
 }
 
+spec fn is_mark(event: Event, mark: Mark, height: Int) -> Bool {
+  event is :mark(step) and step.mark == mark and step.after.height == height
+}
+
 fn voice(edit rng: Rng, event: Event) -> Voice? {
+  // A timbre is only used for its own event, with the height that the mark reached, or its item.
+  claim before timbres.haul(_, height) { is_mark(event, :haul, height) }
+  claim before timbres.heave(_, height) { is_mark(event, :heave, height) }
+  claim before timbres.slip(_, height) { is_mark(event, :slip, height) }
+  claim before timbres.knock(_, item, _) { event is :knock(knock) and knock.item == item }
+  claim before timbres.spill(_, item) { event == :spill(item) }
+  claim before timbres.amen() { event is :thanks }
+
+  // Only a hold is silent.
+  claim (result is none) == (event is :mark(step) and step.mark is :hold | :half_hold)
+
   match event {
     :mark(step) => match step.mark {
       :haul => Voice { clip: timbres.haul(edit rng, step.after.height) }

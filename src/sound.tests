@@ -1,6 +1,5 @@
 import ./ascent { Step }
 import ./basket { Item }
-import ./notation { Mark }
 import ./rope { Height, Rope }
 
 // Returns the left channel of the file that these cues make.
@@ -50,6 +49,37 @@ test "the rope sounds an octave higher for each third of the pillar" {
   }
 }
 
+// Three octaves of A Dorian, in hertz.
+const scale = [
+  110.0, 123.5, 130.8, 146.8, 164.8, 185.0, 196.0,
+  220.0, 246.9, 261.6, 293.7, 329.6, 370.0, 392.0,
+  440.0, 493.9, 523.3, 587.3, 659.3, 740.0, 784.0,
+  880.0,
+]
+
+// One event's sound before it's mixed, which is much quicker to make than a file.
+fn clip_of(event: Event) -> List<Int> {
+  var rng = random.new(0)
+  sounding = voice(edit rng, event) else panic("it's silent")
+  sounding.clip.samples.map(sample => (sample * 32_767.0).to_int() else panic("it's finite"))
+}
+
+test "a haul, a heave and a slip each settle on the note of their height, to the semitone" {
+  (mark, height) = (each(Mark.haul, :heave, :slip), each(0..41))
+  pitch = scale[height * 21 / 40]
+  tail = clip_of(marked(mark, height))[14_000..26_000]
+  strength = strength_at(tail, pitch)
+  for ratio in [0.5, 0.944, 1.059, 2.0] { expect strength > 2.0 * strength_at(tail, pitch * ratio) }
+}
+
+test "only a heave groans an octave below, and only a slip slides down from above" {
+  mark = each(Mark.haul, :heave, :slip)
+  samples = clip_of(marked(mark, 14))
+  (head, tail) = (samples[..3000], samples[14_000..26_000])
+  expect (strength_at(tail, 110.0) > 0.1 * strength_at(tail, 220.0)) == (mark == :heave)
+  expect (strength_at(head, 295.0) > strength_at(head, 220.0)) == (mark == :slip)
+}
+
 test "a knock, a spill and the thanks are each heard within 20 ms of their pulse" {
   item = each(Item.all)
   event = each(Event.knock(Knock { item, slot: 0, swing: 0 }), :spill(item), :thanks)
@@ -66,6 +96,24 @@ test "each item has a pitch that the others lack" {
   })
 
   expect strengths.count(strength => strength > strengths[Int(item)] / 3.0) == 1
+}
+
+// The pitches are a loaf's thud, the stones of dates and the crack of clay. The whistle of the fall
+// is at none of them as it ends.
+test "a beat after a spill, it's that item which is heard to land" {
+  (item, pitch) = each((Item.bread, 146.8), (:dates, 1900.0), (:jar, 1370.0))
+  sounds = Item.all.map(spilled => listen([Cue { pulse: 0, event: :spill(spilled) }]))
+  landings = sounds.map(samples => strength_at(samples[32_000..34_400], pitch))
+  own = landings[Int(item)]
+  expect landings.count(strength => strength > own / 10.0) == 1
+  expect own > 10.0 * strength_at(sounds[Int(item)][29_600..32_000], pitch)
+}
+
+test "the hermit hums from the fourth down to the tonic" {
+  samples = clip_of(:thanks)
+  (first, second) = (samples[4000..28_000], samples[48_000..72_000])
+  expect strength_at(first, 146.8) > 10.0 * strength_at(first, 110.0)
+  expect strength_at(second, 110.0) > 10.0 * strength_at(second, 146.8)
 }
 
 test "a wide swing carries the knocks from one ear to the other" {
