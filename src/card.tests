@@ -61,3 +61,87 @@ test "the last panel shows the hermit with just what arrived" (line: Line, packe
     expect last.contains("#{item.name}") == ascent.arrived().has(item)
   }
 }
+
+// The tests below don't trust a symbol's class to say whose it is. They go by what a reader sees.
+
+// Returns each piece of the text that follows `start`, as far as `end`.
+fn all_between(text: Str, start: Str, end: Str) -> List<Text> {
+  text.split_text(start).list()[1..].map(rest => rest.cut_text(end).0)
+}
+
+// A panel's picture and caption, the notation beneath them, and the cues that they should show.
+data Panel { picture: Text, notation: Text, cues: List<Cue>, aboard: List<Item> }
+
+fn panels_of(ascent: Ascent) -> List<Panel> {
+  cues = score.cues(ascent)
+  var panels = List<Panel>()
+  for bar, text in draw(ascent, cues, "Test").split_text("class='panel'").list()[1..] {
+    (picture, some(notation)) = text.cut_text("translate(0 {staff_y})") else panic("no notation")
+    aboard = ascent.packed.items()
+      .filter(item => not (ascent.blame(item) is some(at) and ascent.steps[at].tick < 8 * bar))
+    panels.push(Panel {
+      picture,
+      notation,
+      cues: cues.filter(cue => cue.pulse / 32 == bar),
+      aboard,
+    })
+  }
+
+  panels
+}
+
+fn column(cue: Cue) -> Int { 46 + cue.pulse % 32 * 9 }
+
+// Returns the height of the line that begins with this item's picture.
+fn Panel.row(self, item: Item) -> Int? {
+  icons = all_between(@notation, "translate(20 ", "</g>")
+  icon = try icons.first_where(icon => icon.contains("#{item.name}"))
+  icon.cut(')').0.to_int()
+}
+
+fn expect_notation(panel: Panel) {
+  expect Item.all.filter(item => panel.row(item) is not none) == panel.aboard
+  expect Set.of(Item.all.filter_map(item => panel.row(item))).size == panel.aboard.size
+  for item in panel.aboard {
+    row = panel.row(item) else panic("it has a line")
+    expect find_all(panel.notation, "knock {item.name}", "cy").all(dot => dot.1 == "{row}")
+
+    // Its line runs through the panel, or else ends at a cross, below a ring around the mark.
+    spill = panel.cues.first_where(cue => cue.event == :spill(item))
+    expect all_between(panel.notation, "d='M36 {row} H", "'") == ["{spill.map(column) else 332}"]
+    if spill.map(column) is some(x) {
+      [symbol] = all_between(panel.notation, "class='spill {item.name}'", "</g>") else panic("one")
+      expect symbol.contains("cx='{x}' cy='20' r='17'")
+      expect all_between(symbol, " d='", "'")
+        == ["M{x} 60 V{row}", "M{x - 6} {row - 6} l12 12 m0 -12 l-12 12"]
+    }
+  }
+
+  // Each mark has its own sign, and beneath a pull or a slip is the swing, in red if it's wider.
+  steps = panel.cues.filter_map(cue => if cue.event is :mark(step) { step } else { none })
+  marks = panel.notation.split_text("class='mark'").list()[1..]
+  expect marks.size == steps.size
+  for at, step in steps {
+    expect marks[at].contains("y='28'") and marks[at].contains(">{step.mark.sign}</text>")
+    expect marks[at].contains(">{step.after.width()}°<") == (step.mark is :haul | :heave | :slip)
+    expect marks[at].contains("fill='{red}'>{step.after.width()}°<")
+      == (step.after.width() > step.before.width())
+  }
+}
+
+test "each dot and cross is on its item's line, and each mark has its sign" (
+  line: Line,
+  packed: Basket,
+) {
+  for panel in panels_of(Ascent(line, packed) catch _ { return }) { expect_notation(panel) }
+}
+
+// These spill nothing, an item in a bar of its own, two in one bar, and one off the beat.
+fn each_kind_of_ascent() -> Ascent {
+  packed = Basket { bread: each(true, false), dates: each(true, false), jar: each(true, false) }
+  Ascent(parse_line(each("/,", "/", "^", "v, ^^./^ v^")), packed)
+}
+
+test "every basket's spills are crossed out on their own lines" {
+  for panel in panels_of(each_kind_of_ascent()) { expect_notation(panel) }
+}
