@@ -1,4 +1,4 @@
-import ./basket { full_basket }
+import ./basket { full_basket, list_items }
 import ./notation { Line, parse_line }
 import ./score { Event }
 
@@ -144,4 +144,49 @@ fn each_kind_of_ascent() -> Ascent {
 
 test "every basket's spills are crossed out on their own lines" {
   for panel in panels_of(each_kind_of_ascent()) { expect_notation(panel) }
+}
+
+// Which items' pictures are in this part of the card. With a prefix, it looks for their debris.
+fn pictured(part: Str, prefix: Str = "") -> List<Item> {
+  Item.all.filter(item => part.contains("href='#{prefix}{item.name}'"))
+}
+
+fn expect_picture(panel: Panel, ascent: Ascent) {
+  spilled = panel.cues.filter_map(cue => if cue.event is :spill(item) { item } else { none })
+
+  // What spills here is falling, what spilled earlier is on the ground, and the rest is aboard,
+  // both on the rope and in the close-up.
+  expect all_between(panel.picture, "rotate(215)", "</g>").flat_map(icon => pictured(icon))
+    == spilled
+  expect pictured(panel.picture, "spilled-")
+    == ascent.packed.items().filter(item => not panel.aboard.has(item))
+  kept = panel.aboard.filter(item => not spilled.has(item))
+  expect all_between(panel.picture, "#handle", "#wicker").map(basket => pictured(basket))
+    == [kept, kept]
+
+  captions = all_between(panel.picture, "Spilled: the ", ".<")
+  last = spilled.last() else {
+    expect captions.is_empty() and not panel.picture.contains("to blame")
+    return
+  }
+
+  // The picture is of the pull to blame for the panel's last spill.
+  expect captions == [list_items(spilled)]
+  blamed = ascent.steps[ascent.blame(last) else panic("it spilled")]
+  (pose, title) = if blamed.mark == :haul { ("#hauling", "haul") } else { ("#heaving", "heave") }
+  expect panel.picture.contains(pose) and panel.picture.contains(">{blamed.after.width()}°<")
+  ringed = if spilled.size == 1 { "{title} is" } else { "pulls are" }
+  expect panel.picture.contains(">{blamed.after.height} cubits up. The ringed {ringed} to blame.<")
+}
+
+fn expect_pictures(ascent: Ascent) {
+  for panel in panels_of(ascent)[..ascent.bar_count()] { expect_picture(panel, ascent) }
+}
+
+test "each item is drawn aboard, then falling, then on the ground" (line: Line, packed: Basket) {
+  expect_pictures(Ascent(line, packed) catch _ { return })
+}
+
+test "every basket's spills are pictured with their pulls" {
+  expect_pictures(each_kind_of_ascent())
 }
