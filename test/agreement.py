@@ -5,23 +5,28 @@ It knows the tempo and where a panel's first beat is drawn, and nothing of how e
 """
 import array
 import os
+import random
 import subprocess
 import wave
 import xml.etree.ElementTree as xml
+from operator import add
 
 PULSE = 4000  # Frames in an eighth of a beat.
 BEAT = 8 * PULSE
 BAR = 4 * BEAT
+ITEMS = ["bread", "dates", "jar"]
+LOUD = 22_900  # Above 70% of full scale, the peaks are rounded off.
 
 
 class Piece:
-    def __init__(self, arguments, basket):
-        command = [os.environ["PROGRAM"], *arguments, "--basket", basket, "--out", "piece"]
+    def __init__(self, arguments, basket=None):
+        packing = ["--basket", basket] if basket else []
+        command = [os.environ["PROGRAM"], *arguments, *packing, "--out", "piece"]
         subprocess.run(command, check=True, stdout=subprocess.DEVNULL)
         with wave.open("piece/sound.wav") as sound:
             assert sound.getparams()[:3] == (2, 2, 48_000)
-            stereo = array.array("h", sound.readframes(sound.getnframes()))
-        self.samples = [left + right for left, right in zip(stereo[::2], stereo[1::2])]
+            self.stereo = array.array("h", sound.readframes(sound.getnframes()))
+        self.samples = list(map(add, self.stereo[::2], self.stereo[1::2]))
         self.card = xml.parse("piece/card.svg")
 
     def drawn(self, kind):
@@ -75,14 +80,45 @@ def check_item(item, piece, empty):
     return True
 
 
-for arguments, expected in [
-    (["--example", "safe"], []),
-    (["--example", "near-disaster"], ["jar"]),
-    (["^"], ["bread", "dates", "jar"]),
-    (["v, ^^./^ v^"], ["bread", "dates", "jar"]),
-]:
-    print(*arguments)
+def check_together(full, singles, empty):
+    """The full basket has just the symbols, and just the sounds, of the rope and each item alone."""
+    for kind in ["mark", "thanks"]:
+        assert all(piece.drawn(kind) == empty.drawn(kind) for piece in [full, *singles])
+    for item, single in zip(ITEMS, singles):
+        for kind in [f"knock {item}", f"spill {item}"]:
+            assert full.times(kind) == single.times(kind)
+
+    peaks = 0
+    parts = [piece.stereo for piece in [full, empty, *singles]]
+    for at, (heard, rope, bread, dates, jar) in enumerate(zip(*parts, strict=True)):
+        # Each single has the rope in it too. The six terms are each rounded by up to a half.
+        if abs(heard - (bread + dates + jar - 2 * rope)) > 3:
+            assert max(abs(part[at]) for part in parts) > LOUD, f"frame {at // 2} is wrong"
+            peaks += 1
+    assert peaks < len(full.stereo) / 1000, "only the odd peak should be rounded off"
+
+
+def check(arguments):
+    """Returns what spills."""
+    print(*arguments, flush=True)
     empty = Piece(arguments, "nothing")
     check_rope(empty)
-    items = ["bread", "dates", "jar"]
-    assert [item for item in items if check_item(item, Piece(arguments, item), empty)] == expected
+    singles = [Piece(arguments, item) for item in ITEMS]
+    spilled = [item for item, single in zip(ITEMS, singles) if check_item(item, single, empty)]
+    check_together(Piece(arguments), singles, empty)
+    return spilled
+
+
+assert check(["--example", "safe"]) == []
+assert check(["--example", "near-disaster"]) == ["jar"]
+assert check(["^"]) == ITEMS
+assert check(["v, ^^./^ v^"]) == ITEMS
+assert check(["/,"]) == []
+assert check(["^v ,."]) == []  # This one has 35 panels.
+
+# Each of these gains more than it slips. Set LINES_TO_TRY to search further.
+chance = random.Random(5)
+for _ in range(int(os.environ.get("LINES_TO_TRY", 4))):
+    marks = [*"^^/", *chance.choices("/^.,", k=chance.randrange(6)), *"v" * chance.randrange(3)]
+    chance.shuffle(marks)
+    check(["".join(marks)])
