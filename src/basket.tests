@@ -10,3 +10,12 @@ test list_items {
   [:jar]                 => "jar"
   [:bread, :dates, :jar] => "bread, dates and jar"
 }
+
+test "a basket holds just the items that are named, in any order" (named: List<Item>) {
+  text = if named.is_empty() { "nothing" } else { named.map(item => item.name).join(",") }
+  if Set.of(named).size < named.size {
+    expect parse_basket(text) fails :repeated(_)
+  } else {
+    expect parse_basket(text).items() == Item.all.filter(item => named.has(item))
+  }
+}

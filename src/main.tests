@@ -43,6 +43,10 @@ test "a mistake is explained" with scenarios {
       == refusal("this line would never reach the hermit. It has to gain more than it slips")
     expect run_command("/ -b figs")
       == refusal("the basket takes bread, dates and jar, or nothing, but not 'figs'")
+    expect run_command("|") == refusal(
+      "the line has no marks. The marks are:  / haul  ^ heave  . hold  , half hold  v slip"
+    )
+    expect run_command("/ -b jar,water") == refusal("the basket has room for jar only once")
   })
 }
 

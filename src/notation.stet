@@ -29,10 +29,24 @@ pub LineError is Shown {
   }
 }
 
+spec fn signs_in(written: [Char]) -> [Char] {
+  written.filter(sign => not sign.is_space() and sign != '|')
+}
+
 // Spaces and bar lines are for the writer's eye, and take no time.
 pub fn parse_line(text: Str) -> Line {
+  // No mark is dropped, added or taken for another.
+  claim if succeeds { result.map(mark => mark.sign) == signs_in(text.char_list()) }
+
+  // A line is refused only if it has no marks, or has something else in it.
+  claim fails
+    == (signs_in(text.char_list()).is_empty()
+      or any sign in signs_in(text.char_list()) { sign is not '/' | '^' | '.' | ',' | 'v' })
+
   var marks = List<Mark>()
   for index, sign in text.char_list() {
+    invariant marks.map(mark => mark.sign) == signs_in(text.char_list()[..index])
+
     if sign.is_space() or sign == '|' { continue }
     position = Mark.all.find_where(mark => mark.sign == sign)
       else fail LineError.unknown_sign(index + 1, sign)
