@@ -198,7 +198,7 @@ pub type Ascent {
   claim every at in 0..@steps.size { @steps[at].mark == @line[at % @line.size] }
   claim @line.has(:half_hold) or spills_the_jar(@steps)
 
-pub fn Ascent.new(take line: Line, packed: Basket) -> Ascent {
+pub fn Ascent.new(take line: Line, packed: Basket) -> Ascent uses nothing {
   claim if succeeds { result.line == line and result.packed == packed }
   claim if climb(line) returns steps { succeeds and result.steps == steps }
 

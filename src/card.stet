@@ -19,7 +19,7 @@ const panel_height = staff_y + staff.height
 const panels_y = 268
 const card_width = 2 * margin + columns * panel_width + (columns - 1) * gap
 
-pub fn draw(ascent: Ascent, cues: [Cue], title: Str) -> Text {
+pub fn draw(ascent: Ascent, cues: [Cue], title: Str) -> Text uses nothing {
   var panels = List<Html>(), aboard = ascent.packed
   for bar in cues.chunks_by(cue => cue.pulse / pulses_per_bar) {
     panels.push(panel(panels.size, bar, ascent.packed, aboard))

@@ -32,6 +32,10 @@ fn plan(options: Options) -> Ascent {
 // The old card goes first and the new one comes last. So even if this is cut short, a card is never
 // left beside the sound of some other ascent.
 fn save(ascent: Ascent, title: Str, folder: Path) {
+  // Both files are made from the one score of this ascent.
+  claim before card.draw(drawn, shown, _) { drawn == ascent and shown == score.cues(ascent) }
+  claim before sound.write(heard, _) { heard == score.cues(ascent) }
+
   cues = score.cues(ascent)
   picture = card.draw(ascent, cues, title)
   io.make_folders(folder)

@@ -27,7 +27,7 @@ pub type Event = mark(Step) | knock(Knock) | spill(Item) | thanks
 pub data Cue { pulse: Int, event: Event }
 
 // Returns the cues in order. The ascent's bars are followed by a closing one, for the hermit.
-pub fn cues(ascent: Ascent) -> List<Cue> {
+pub fn cues(ascent: Ascent) -> List<Cue> uses nothing {
   claim every cue in result { may_sound(ascent, cue) }
   claim has_the_marks(ascent, result)
   claim has_the_spills(ascent, result)

@@ -11,7 +11,7 @@ import ./wav { Frame }
 const frames_per_pulse = 4000  // This makes 90 beats a minute.
 
 // Passes the file to `add` a bar at a time, so that a long piece needs no more memory than a short.
-pub fn write<E>(cues: [Cue], add: fn([u8]) fails E) {
+pub fn write<E>(cues: [Cue], add: fn([u8]) fails E) uses nothing {
   last = cues.last() else panic("a score ends with the hermit's thanks")
   bar_count = last.pulse / pulses_per_bar + 2  // The extra bar lets the last sound end.
   frames_per_bar = pulses_per_bar * frames_per_pulse
