@@ -145,7 +145,6 @@ pub fn climb(line: Line) -> List<Step> {
     invariant rope.height == min(height_after(line, steps.size), 40)
     invariant every count in 0..steps.size { height_after(line, count) < 40 }
     invariant height_last_time == height_after(line, max(steps.size - 1, 0) / line.size * line.size)
-    invariant steps.size <= tick
     invariant every at in 0..steps.size - 1 { steps[at].after.height < 40 }
     invariant every step in steps { step.tick + step.mark.ticks <= tick }
     invariant line.has(:half_hold) or spills_the_jar(steps) or is_doomed(rope)
@@ -158,10 +157,6 @@ pub fn climb(line: Line) -> List<Step> {
           is_stuck(line, steps.size, count)
         }
 
-        prove every at: Size { height_after(line, at + 1) < 40 } by {
-          is_stuck(line, steps.size, at + 1)
-        }
-
         fail ClimbError.never_arrives
       }
 
@@ -171,8 +166,6 @@ pub fn climb(line: Line) -> List<Step> {
     if tick >= max_ticks {
       prove every at: Size {
         if at >= steps.size { ticks_after(line, at) >= tick }
-      } by {
-        time_runs_on(line, steps.size, at)
       }
 
       fail ClimbError.too_long

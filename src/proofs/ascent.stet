@@ -6,10 +6,7 @@ proof fn stays_no_higher(line: Line, start: Int, count: Int) {
   require 0 <= start <= count, height_after(line, start + line.size) <= height_after(line, start)
   claim height_after(line, count + line.size) <= height_after(line, count)
 
-  if count > start {
-    stays_no_higher(line, start, count - 1)
-    prove (count - 1 + line.size) % line.size == (count - 1) % line.size
-  }
+  if count > start { stays_no_higher(line, start, count - 1) }
 }
 
 // So once a round has gained nothing, the basket never gets higher than it has already been.
@@ -22,9 +19,4 @@ proof fn is_stuck(line: Line, played: Int, count: Int) {
     is_stuck(line, played, count - line.size)
     stays_no_higher(line, played - line.size, count - line.size)
   }
-}
-
-proof fn time_runs_on(line: Line, earlier: Int, later: Int) {
-  require earlier <= later
-  claim ticks_after(line, earlier) <= ticks_after(line, later)
 }

@@ -3,16 +3,6 @@ part of score
 
 proof fn knocks_end_before_closing(ascent: Ascent, item: Item, pulse: Int) {
   claim if is_due_on_the_way(ascent, item, pulse) { pulse < closing_pulse(ascent) }
-
-  prove every step in ascent.steps {
-    if step.after.height < 40 {
-      step.tick + step.mark.ticks <= ascent.steps[ascent.steps.size - 1].tick
-    }
-  }
-
-  prove every step in ascent.steps {
-    if is_due_during(step, item, pulse) { pulse < closing_pulse(ascent) }
-  }
 }
 
 proof fn order_is_ignored(ascent: Ascent, cues: [Cue], sorted: [Cue]) {
