@@ -1,6 +1,7 @@
 import ./basket { full_basket, list_items }
 import ./notation { Line, parse_line }
 import ./score { Event }
+import ./words
 
 // Returns the value of `attribute` in each element of this class, with the number of its panel.
 fn find_all(card: Str, class: Str, attribute: Str) -> List<(Int, Text)> {
@@ -189,4 +190,31 @@ test "each item is drawn aboard, then falling, then on the ground" (line: Line, 
 
 test "every basket's spills are pictured with their pulls" {
   expect_pictures(each_kind_of_ascent())
+}
+
+test "the key shows what was packed, and the hermit's words are about what arrived" {
+  ascent = each_kind_of_ascent()
+  parts = draw(ascent, score.cues(ascent), "Test").split_text("class='panel'").list()
+  for (item, limit) in [(Item.bread, 65), (:dates, 40), (:jar, 20)] {
+    [entry] = all_between(parts[0], ">{item.name}</text>", "</text>") else panic("one entry")
+    expect entry.ends_with(
+      if ascent.packed.has(item) { ">spills past {limit}°" } else { ">not packed" }
+    )
+  }
+
+  last = parts[parts.size - 1]
+  speech = all_between(last, "<text y='", "</text>").map(sentence => sentence.cut('>').1 else "")
+  expect speech.join(" ") == words.thanks(ascent.arrived())
+  expect last.contains(">Arrived: {list_items(ascent.arrived().items())}.<")
+}
+
+test "a long card's panels run four to a row within the page, and just a spill's has a red edge" {
+  ascent = Ascent(parse_line("^" + ".".repeat(11)), full_basket)
+  parts = draw(ascent, score.cues(ascent), "Test").split_text("class='panel'").list()
+  expect parts.size == 60 and parts[0].contains("viewBox='0 0 1500 {268 + 15 * 502 + 40}'")
+  expect parts.count(panel => panel.contains("class='blame'")) == 2  // The jar and the dates.
+  for at, panel in parts[1..] {
+    expect panel.starts_with(" transform='translate({40 + at % 4 * 360} {268 + at / 4 * 502})'")
+    expect panel.contains("rx='3' fill='none' stroke='{red}'") == panel.contains("class='blame'")
+  }
 }
