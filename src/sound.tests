@@ -2,14 +2,16 @@ import ./ascent { Step }
 import ./basket { Item }
 import ./rope { Height, Rope }
 
-// Returns the left channel of the file that these cues make.
-fn listen(cues: [Cue]) -> List<Int> {
+type Ear = left | right
+
+// Returns one channel of the file that these cues make.
+fn listen(cues: [Cue], ear: Ear = :left) -> List<Int> {
   var file = List<u8>()
   write(cues, bytes => file.extend(bytes))
   expect file.le32(40) == u32(file.size - 44)
   List.filled_by(
     (file.size - 44) / 4,
-    at => Int(i16.wrap(file.le16(44 + 4 * at) else panic("short"))),
+    at => Int(i16.wrap(file.le16(44 + 4 * at + 2 * Int(ear)) else panic("short"))),
   )
 }
 
@@ -90,8 +92,8 @@ test "a knock, a spill and the thanks are each heard within 20 ms of their pulse
 
 test "each item has a pitch that the others lack" {
   (item, pitch) = each((Item.bread, 146.8), (:dates, 3300.0), (:jar, 880.0))
-  strengths = Item.all.map(knocked => {
-    samples = listen([Cue { pulse: 0, event: :knock(Knock { item: knocked, slot: 0, swing: 0 }) }])
+  strengths = Item.all.map(other => {
+    samples = listen(knocked(other, 0, 0))
     strength_at(samples[..12_000], pitch)
   })
 
@@ -122,6 +124,26 @@ test "a wide swing carries the knocks from one ear to the other" {
   })
 
   expect loudest[0] > 3 * loudest[1]
+}
+
+fn knocked(item: Item, slot: Int, swing: Int) -> List<Cue> {
+  [Cue { pulse: 0, event: :knock(Knock { item, slot, swing }) }]
+}
+
+test "the right ear hears what the left would, if the basket swung the other way" {
+  slot = each(0, 4)
+  expect listen(knocked(:bread, slot, 60), :right) == listen(knocked(:bread, slot, -60), :left)
+}
+
+test "a wider swing knocks harder" {
+  peaks = [0, 20, 40, 60].map(swing => listen(knocked(:bread, 2, swing)).max() else 0)
+  expect peaks[0] < peaks[1] < peaks[2] < peaks[3]
+}
+
+test "the jar rings on one note going out, and a fifth higher coming back" {
+  (slot, pitch, other) = each((2, 880.0, 1318.5), (7, 1318.5, 880.0))
+  samples = listen(knocked(:jar, slot, 0))[..12_000]
+  expect strength_at(samples, pitch) > 10.0 * strength_at(samples, other)
 }
 
 test "a pile of sounds doesn't clip" {
