@@ -28,10 +28,13 @@
 - What's packed, or has spilled, has no effect on the swing.
 - A hanging basket knocks softly even at 0°. It's quiet on the ground, and from the pull that brings
   it to the top. That last pull can still spill something.
+- A wider swing knocks harder, and carries the knocks further from ear to ear. The jar rings a fifth
+  higher in the second half of a swing.
 - A spill is heard on the pull to blame, and lands a beat later.
 - In a closing bar, the bread, dates and jar that arrived knock once each on beats 1, 2 and 3, and
   the hermit hums an amen on beat 4.
 - Marks that are left over at the top aren't played or drawn, and the report counts them.
-- An ascent of more than six hours is refused, since a WAV file can hold little more.
+- An ascent of more than six hours is refused, since a WAV file can hold little more. A
+  line that would never arrive gets that same refusal if it takes over six hours to find out.
 - In `--basket`, `water` also means the jar, and naming an item twice is refused.
 - If saving fails, the folder may be left with a sound and no card.

@@ -57,26 +57,48 @@ a dot for every knock. A spill puts a red ring around the pull to blame.
 
 ## What's proved, and what's tested
 
+Proved, for every line:
+- Its marks are read as they're written. It's refused as unreadable only if it has no marks, or has
+  something other than marks, spaces and `|`.
+- A readable line is accepted if, and only if, it brings the basket up within six hours. One that's
+  refused as never arriving really never would. Deciding that always ends, and never crashes.
+
 Proved, for every line that the program accepts:
-- The marks are played as they're written, and nothing else changes the swing's width. A pull that
-  matches the swing widens it, up to 75°, and only a pull ever does.
+- The marks are played in order, from a still basket on the ground, each beginning as the last one
+  ends, until the first that reaches the top. Nothing else changes the height or the swing's width,
+  and what's packed has no say.
+- Each mark moves the basket as the table says. A pull that matches the swing widens it, up to 75°,
+  and only a pull ever does. A swing keeps its pace to its end, and the next takes the pace of its
+  height, which is never slower for a greater height.
 - An item spills if, and only if, it was packed and the swing passes its limit. The blame falls on
   the first pull to take it there.
 - A line with no half hold never delivers the jar.
-- In the score, which is the list of cues that both files are made from, a spill comes at the moment
-  of the pull to blame. An item never knocks from then on, or if it wasn't packed.
-- The rope's note never falls with height, and is higher two cubits up. A greater height never
-  calls for a slower swing.
+- The card and the sound are given the same score, which is a list of cues in order of time. It has
+  each mark once, at its own moment, and each spill once, at the moment of the pull to blame. It has
+  each knock that the item's pattern calls for once, and no other, so an item never knocks after it
+  spills, or if it wasn't packed. It ends with the hermit's thanks.
+- When a cue is given a sound, no timbre is asked for but its own: that mark's at the height that it
+  reached, or that item's knock or spill. Only a hold gets none.
+- The note chosen for the rope never falls with height, and is higher two cubits up.
+
+The proofs stop at the score and at the choice of timbre. None is about the SVG or the WAV's
+samples. They also take some definitions from the code: the items' limits and patterns, how hard a
+pull tugs, and when in each swing it matches. The compiler checks that the ascent, the score and
+both files are made without a clock, the machine's random numbers or any other outside input.
 
 Only tested:
-- Reading the line and the basket, and that the score leaves out no mark, spill or knock.
-- That the card and the sound follow the score, and so agree. test/agreement.py reads real cards,
-  and listens in the real sound for each mark, knock and spill.
-- When in each swing a pull matches it, against a plain model. The knocks' patterns and their
-  quickening, and the pitches that are really heard.
+- Those definitions, against plain models of the spills and the knocks.
+- That the card and the sound follow the score, and so agree. test/agreement.py reads real cards for
+  ten lines, and listens in the real sound for each mark, knock and spill, an item at a time. It
+  then checks that the full basket's sound is the sum of those, but for the odd rounded-off peak.
+- That the card has each dot and cross on the right item's line, rings the pull to blame, and shows
+  the right items aboard, falling and on the ground. The report leads to the same pull.
+- What's really heard: the note of a haul, a heave and a slip at every height, which item knocks or
+  lands, how hard, and in which ear.
+- Reading the basket and the rest of the command line.
 - That syncopating can save the jar, that a line gives the same files each time, and that the hermit
   is grateful for each of the eight baskets that can arrive.
 - That a failure or a second run never leaves a card beside another ascent's sound.
-- The longest ascent, by slow/longest.py.
+- The longest ascent, by slow/longest.py, which `stet test` doesn't run.
 
 Indexes and arithmetic that the compiler doesn't prove safe are checked at run time.
