@@ -70,6 +70,11 @@ fn knocks(ascent: Ascent) -> List<Cue> {
 
   var found = List<Cue>()
   for done, item in ascent.packed.items() {
+    // The prover can find this in each loop by itself, but only after a long search.
+    invariant every cue in found {
+      cue.event is :knock(_) and may_sound(ascent, cue) and cue.pulse < closing_pulse(ascent)
+    }
+
     invariant every other: Item, pulse: Int {
       knock_count(found, other, pulse)
         == Int(ascent.packed.items()[..done].has(other) and is_due_on_the_way(ascent, other, pulse))
@@ -77,6 +82,11 @@ fn knocks(ascent: Ascent) -> List<Cue> {
 
     spec earlier = found
     for at, step in ascent.steps[..ascent.blame(item) else ascent.steps.size] {
+      // As above.
+      invariant every cue in found {
+        cue.event is :knock(_) and may_sound(ascent, cue) and cue.pulse < closing_pulse(ascent)
+      }
+
       invariant every other: Item, pulse: Int {
         knock_count(found, other, pulse)
           == knock_count(earlier, other, pulse) + Int(
