@@ -1,6 +1,6 @@
 // These tests run the real main on a simulated machine.
 import server/scenarios {
-  CommandResult, check_concurrent, read_file_bytes, run_command, write_file,
+  CommandResult, check_concurrent, main_host, read_file_bytes, run_command, write_file,
 }
 
 fn with_tool(scene: fn()) { scenarios.run(main, autostart: false, scene) }
@@ -92,5 +92,15 @@ test "whatever fails, a card is never left beside another ascent's sound" with s
     exit_code = simulate(() => run_command(second).exit_code)
     pair = sizes_in("ascent")
     expect pair == new_pair or exit_code != 0 and (pair == old_pair or pair.0 is none)
+  })
+}
+
+test "a run that fills the disk leaves the last ascent as it was" with scenarios {
+  with_tool(() => {
+    expect run_command("^").exit_code == 0
+    old_pair = sizes_in("ascent")
+    main_host().edit_disk(disk => { disk.free_bytes = 1_000_000 })
+    expect run_command("/").exit_code == 1
+    expect sizes_in("ascent") == old_pair
   })
 }
