@@ -5,6 +5,7 @@ import ./basket { parse_basket }
 import ./card
 import ./examples { Example }
 import ./notation { parse_line }
+import ./pair
 import ./score
 import ./sound
 import ./words
@@ -29,20 +30,13 @@ fn plan(options: Options) -> Ascent {
   Ascent(parse_line(marks), parse_basket(options.basket))
 }
 
-// The old card goes first and the new one comes last. So even if this is cut short, a card is never
-// left beside the sound of some other ascent.
 fn save(ascent: Ascent, title: Str, folder: Path) {
   // Both files are made from the one score of this ascent.
   claim before card.draw(drawn, shown, _) { drawn == ascent and shown == score.cues(ascent) }
   claim before sound.write(heard, _) { heard == score.cues(ascent) }
 
   cues = score.cues(ascent)
-  picture = card.draw(ascent, cues, title)
-  io.make_folders(folder)
-  _lock = io.lock("{folder}/")
-  io.remove("{folder}/card.svg")
-  io.save_with("{folder}/sound.wav", add => sound.write(cues, add))
-  io.save("{folder}/card.svg", picture)
+  pair.save(folder, card.draw(ascent, cues, title), add => sound.write(cues, add))
 }
 
 fn main() -> u8 {
