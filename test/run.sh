@@ -22,3 +22,19 @@ code=0
 test "$code" = 2
 grep -q 'six hours' err
 test ! -e long
+
+# Links to an earlier ascent's files don't leave its card beside a new sound.
+mkdir linked
+mv second linked/kept
+ln -s kept/card.svg kept/sound.wav linked
+code=0
+"$PROGRAM" '/' --out linked > /dev/null 2> err || code=$?
+cmp first/card.svg linked/kept/card.svg
+cmp first/sound.wav linked/kept/sound.wav
+test "$code" = 1
+grep -q 'link' err
+
+# A private card stays private when it's replaced.
+chmod 600 first/card.svg
+(umask 022 && "$PROGRAM" '/' --out first > /dev/null)
+ls -l first/card.svg | grep -q '^-rw-------'
