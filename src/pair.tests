@@ -1,4 +1,5 @@
 // These files are tiny, so that the tests can try a fault at every step of a save.
+import file_details
 import system { FakeDisk }
 
 with Fs, Disk, FileInfo, FileControl = FakeDisk.new()
@@ -55,4 +56,42 @@ test "whatever fails, one ascent is whole on the disk, and no card is beside ano
   // Whatever was left doesn't get in the way of the next run, which clears it away.
   save_ascent("next")
   expect has_only_pair("next")
+}
+
+fn each_file() -> Str { each("card.svg", "sound.wav") }
+
+test "either file keeps its permissions when it's replaced" {
+  save_ascent("old")
+  (name, mode) = (each_file(), each(0o600, 0o640, 0o666))
+  file_details.chmod("out/{name}", mode)
+  save_ascent("new")
+  expect has_only_pair("new")
+  expect file_details.metadata("out/{name}", false)?.mode == mode
+}
+
+type Obstacle = read_only | link_within | link_outside | folder
+
+test "if either name isn't a file that may be written, nothing changes anywhere" {
+  save_ascent("old")
+  (name, obstacle) = (each_file(), each(Obstacle.all))
+  path: Path = "out/{name}"
+  match obstacle {
+    :read_only => file_details.chmod(path, 0o444)
+    :link_within => {
+      io.rename(path, "out/kept")
+      file_details.make_symlink("kept", path)
+    }
+    :link_outside => {
+      io.rename(path, "kept")
+      file_details.make_symlink("../kept", path)
+    }
+    :folder => {
+      io.remove(path)
+      io.make_folders(path)
+    }
+  }
+
+  (files, names) = (copy Fs.files, io.list_names("out"))
+  expect save_ascent("new") fails _
+  expect Fs.files == files and io.list_names("out") == names
 }
