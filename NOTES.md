@@ -37,4 +37,9 @@
 - An ascent of more than six hours is refused, since a WAV file can hold little more. A
   line that would never arrive gets that same refusal if it takes over six hours to find out.
 - In `--basket`, `water` also means the jar, and naming an item twice is refused.
-- If saving fails, the folder may be left with a sound and no card.
+- A run that fails or is stopped leaves the old card and sound as they were, unless that happens in
+  the moment when the new ones take their place. Then the folder may have a sound and no card, and
+  the rest of the new pair is in `.card.svg.draft` and `.sound.wav.draft`.
+- A run that's killed, as by Ctrl-C, leaves those hidden drafts until the next run in that folder.
+- The card and the sound keep their permissions when they're replaced. If either is a link, a folder
+  or read-only, the run fails and changes nothing.

@@ -98,7 +98,8 @@ Only tested:
 - Reading the basket and the rest of the command line.
 - That syncopating can save the jar, that a line gives the same files each time, and that the hermit
   is grateful for each of the eight baskets that can arrive.
-- That a failure or a second run never leaves a card beside another ascent's sound.
+- That a failure or a second run never leaves a card beside another ascent's sound, and that the old
+  pair is kept until the new one is whole.
 - The longest ascent, by slow/longest.py, which `stet test` doesn't run.
 
 Indexes and arithmetic that the compiler doesn't prove safe are checked at run time.
