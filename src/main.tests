@@ -50,6 +50,15 @@ test "a mistake is explained" with scenarios {
   })
 }
 
+test "an option that's given twice is refused, so neither value is lost" with scenarios {
+  with_tool(() => {
+    for arguments in ["/ -b jar -b bread", "/ -o a --out b", "-e safe -e near-disaster"] {
+      refused = run_command(arguments)
+      expect refused.exit_code == 2 and refused.stderr.contains("was given twice")
+    }
+  })
+}
+
 test "it plays an example in place of a line" with scenarios {
   with_tool(() => {
     expect run_command("-e safe").stdout.contains("Arrived: bread, dates and jar.")
