@@ -37,6 +37,7 @@
 - An ascent of more than six hours is refused, since a WAV file can hold little more. A
   line that would never arrive gets that same refusal if it takes over six hours to find out.
 - In `--basket`, `water` also means the jar, and naming an item twice is refused.
+- Giving an option twice is refused.
 - A run that fails or is stopped leaves the old card and sound as they were, unless that happens in
   the moment when the new ones take their place. Then the folder may have a sound and no card, and
   the rest of the new pair is in `.card.svg.draft` and `.sound.wav.draft`.

@@ -40,7 +40,7 @@ fn save(ascent: Ascent, title: Str, folder: Path) {
 }
 
 fn main() -> u8 {
-  options = cli.read<Options>("lunch") catch e { return cli.report(e) }
+  options = cli.read<Options>("lunch", reject_repeats: true) catch e { return cli.report(e) }
   ascent = plan(options) catch e { return io.report(2, "lunch: {e}") }
   folder: Path = options.out?.path() else "ascent"
   title = options.example?.title else "Your Ascent"
