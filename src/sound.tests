@@ -111,6 +111,11 @@ test "a beat after a spill, it's that item which is heard to land" {
   expect own > 10.0 * strength_at(sounds[Int(item)][29_600..32_000], pitch)
 }
 
+test "spilling the bread doesn't rattle the dates" {
+  (spill, rattle) = (clip_of(:spill(:bread)), clip_of(knocked(:dates, 0, 0)[0].event))
+  expect strength_at(spill[..480], 3300.0) < strength_at(rattle[..480], 3300.0) / 10.0
+}
+
 test "the hermit hums from the fourth down to the tonic" {
   samples = clip_of(:thanks)
   (first, second) = (samples[4000..28_000], samples[48_000..72_000])
