@@ -116,6 +116,35 @@ test "spilling the bread doesn't rattle the dates" {
   expect strength_at(spill[..480], 3300.0) < strength_at(rattle[..480], 3300.0) / 10.0
 }
 
+// An item is known by three pitches that sound together. Another sound may have one of them.
+table pitches_of(item: Item) -> [F64; 3] {
+  :bread => [146.8, 251.0, 470.0]
+  :dates => [1900.0, 3300.0, 5200.0]
+  :jar   => [880.0, 2041.6, 3740.0]
+}
+
+// How strongly the item is heard, in any 25 ms of this event's sound.
+fn presence(item: Item, event: Event) -> F64 {
+  var strongest = 0.0
+  for moment in clip_of(event).chunks(1200) {
+    strengths = pitches_of(item).map(pitch => strength_at(moment, pitch))
+    strongest = max(strongest, strengths.min() else panic("there are three"))
+  }
+
+  strongest
+}
+
+test "an item is heard in its own spill, and at no moment of another's knock or spill" {
+  (item, sounded) = (each(Item.all), each(Item.all))
+  audible = presence(item, knocked(item, 0, 0)[0].event) / 3.0
+  expect (presence(item, :spill(sounded)) > audible) == (sounded == item)
+  if sounded != item {
+    for slot in 0..8 {
+      expect presence(item, knocked(sounded, slot, 0)[0].event) < audible
+    }
+  }
+}
+
 test "the hermit hums from the fourth down to the tonic" {
   samples = clip_of(:thanks)
   (first, second) = (samples[4000..28_000], samples[48_000..72_000])
