@@ -121,16 +121,20 @@ fn scatter(edit rng: Rng, start: F64, seconds: F64, count: Size) -> List<Tap> {
   })
 }
 
-// Bread thuds, dates rattle, and the jar rings, on one note going out and another coming back.
+// The jar rings on one note going out, and another coming back.
+fn body(item: Item, is_going_out: Bool) -> List<Resonance> {
+  match item {
+    :bread => loaf[..]
+    :dates => date_stones[..]
+    :jar => clay(pitch_of(if is_going_out { 36 } else { 43 }))
+  }
+}
+
+// Bread thuds, dates rattle, and the jar rings.
 pub fn knock(edit rng: Rng, item: Item, is_going_out: Bool) -> Clip {
   var clip = Clip(0.45)
-  tap = [Tap { at: 0.0, strength: 1.0 }]
-  match item {
-    :bread => clip.ring(tap, loaf)
-    :dates => clip.ring(scatter(edit rng, 0.0, 0.045, 3), date_stones)
-    :jar => clip.ring(tap, clay(pitch_of(if is_going_out { 36 } else { 43 })))
-  }
-
+  taps = scatter(edit rng, 0.0, 0.045, if item == :dates { 3 } else { 1 })
+  clip.ring(taps, body(item, is_going_out))
   clip.faded()
 }
 
@@ -138,7 +142,7 @@ pub fn knock(edit rng: Rng, item: Item, is_going_out: Bool) -> Clip {
 pub fn spill(edit rng: Rng, item: Item) -> Clip {
   var clip = Clip(1.7)
   landing = 2.0 / 3.0
-  clip.ring([Tap { at: 0.0, strength: 0.8 }], date_stones)
+  clip.ring([Tap { at: 0.0, strength: 0.8 }], body(item, is_going_out: true))
   clip.tone(
     0.0,
     landing,
