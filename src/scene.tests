@@ -1,7 +1,8 @@
 // These tests measure the picture from its SVG, to see that one part doesn't hide another.
-import ./ascent { Ascent }
+import ./ascent { Ascent, Step }
 import ./basket { full_basket }
 import ./notation { parse_line }
+import ./rope { Rope }
 import ./score
 
 // A circle around a part of the picture.
@@ -38,9 +39,12 @@ fn Disc.placed(self, groups: [Text]) -> Disc {
   Disc { x, y, radius }
 }
 
+data Arrow { tail: Disc, head: Disc }
+
 data Picture {
   baskets: List<Disc> = [],  // The one on the rope, and then the one in the close-up.
   circles: List<Disc> = [],  // A badge for each falling item, and then the close-up.
+  arrows: List<Arrow> = [],  // The novice's, each falling item's, and then the close-up's.
 }
 
 fn measure(bar: Bar) -> Picture {
@@ -57,6 +61,15 @@ fn measure(bar: Bar) -> Picture {
       (x, y) = (numbers(tag, " cx='").first() else 0.0, numbers(tag, " cy='").first() else 0.0)
       picture.circles.push(Disc { x, y, radius: numbers(tag, " r='")[0] }.placed(groups))
     }
+
+    if tag.contains("#arrowhead") {
+      path = numbers(tag, " d='")
+      end_x = path[path.size - if tag.contains(" V") { 3 } else { 2 }]
+      picture.arrows.push(Arrow {
+        tail: Disc { x: path[0], y: path[1], radius: 2.0 }.placed(groups),
+        head: Disc { x: end_x, y: path[path.size - 1], radius: 10.0 }.placed(groups),
+      })
+    }
   }
 
   picture
@@ -72,4 +85,21 @@ test "a swing of 66° at 28 cubits doesn't hide the basket behind the close-up" 
   picture = measure_panel("^^..^^..^^.v^^v^^v^^v^v^v^v^v^v^v^vvv^v^", 10)
   [_badge, close_up] = picture.circles else panic("one item spills")
   expect not picture.baskets[0].touches(close_up)
+}
+
+fn measure_moment(mark: Mark, rope: Rope, take spilled: List<Item>) -> Picture {
+  shown = Step { mark, tick: 0, before: rope, after: rope }
+  measure(Bar { steps: [shown], spilled, kept: full_basket, shown })
+}
+
+test "at any height and swing, the basket is clear of the close-up and the novice's arrows" {
+  (mark, cubits) = (each(Mark.all), each(0..=40))
+  for swing in 0..=75 {
+    picture = measure_moment(mark, Rope { height: cubits, swing }, [])
+    ([on_rope, _], [close_up]) = (picture.baskets, picture.circles) else panic("nothing spills")
+    expect not on_rope.touches(close_up)
+    for arrow in picture.arrows {
+      expect not on_rope.touches(arrow.tail) and not on_rope.touches(arrow.head)
+    }
+  }
 }
