@@ -33,6 +33,7 @@
 - A spill is heard on the pull to blame, and lands a beat later.
 - In a closing bar, the bread, dates and jar that arrived knock once each on beats 1, 2 and 3, and
   the hermit hums an amen on beat 4.
+- A panel's close-up has the basket's true tilt. On the rope, a wide swing is drawn narrower to fit.
 - Marks that are left over at the top aren't played or drawn, and the report counts them.
 - An ascent of more than six hours is refused, since a WAV file can hold little more. A
   line that would never arrive gets that same refusal if it takes over six hours to find out.

@@ -74,10 +74,11 @@ fn basket_on_rope(bar: Bar) -> Html {
   rope = bar.shown.after
   length = 14 + (pillar_cubits - rope.height) * 46 / 10
 
-  // A wide swing on a long rope is drawn narrower, so that it stays clear of the novice.
-  room = min(64.0 / F64(length), 1.0).asin()
-  angle = min(F64(rope.width()).to_radians(), room)
+  // A wide swing is drawn narrower, so that the basket's middle stays within 40 of the plumb line.
+  // That keeps all of it clear of the close-up and the novice's arrows.
   middle = F64(length + 22)
+  room = min(40.0 / middle, 1.0).asin()
+  angle = min(F64(rope.width()).to_radians(), room)
   x = (F64(pulley_x) - middle * angle.sin()).to_int_clamped(0, width)
   y = (F64(pulley_y) + middle * angle.cos()).to_int_clamped(0, height)
   """
