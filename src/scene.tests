@@ -103,3 +103,9 @@ test "at any height and swing, the basket is clear of the close-up and the novic
     }
   }
 }
+
+test "a jar that spills at 9 cubits doesn't hide the head of its arrow" {
+  picture = measure_panel("/^vv^^vv^^vv^^vv^^vvv^vvv^vv^", 8)
+  [badge, _close_up] = picture.circles else panic("one item spills")
+  expect not picture.arrows.any(arrow => arrow.head.touches(badge))
+}
