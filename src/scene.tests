@@ -109,3 +109,31 @@ test "a jar that spills at 9 cubits doesn't hide the head of its arrow" {
   [badge, _close_up] = picture.circles else panic("one item spills")
   expect not picture.arrows.any(arrow => arrow.head.touches(badge))
 }
+
+// Nothing can spill below 3 cubits, since a haul only wins back what a slip has calmed. And a bar
+// can only have several spills once the swing is quick.
+test "each item falls in plain view, on an arrow from the basket to the ground" {
+  spilled: List<Item> = each(
+    [:jar],
+    [:dates],
+    [:bread],
+    [:jar, :dates],
+    [:jar, :bread],
+    [:dates, :bread],
+    [:jar, :dates, :bread],
+  )
+  cubits = each((if spilled.size == 1 { 3 } else { 30 })..=40)
+  for swing in 21..=75 {
+    picture = measure_moment(:heave, Rope { height: cubits, swing }, spilled)
+    (on_rope, badges) = (picture.baskets[0], picture.circles[..spilled.size])
+    for at, badge in badges {
+      expect not badge.touches(on_rope) and badge.y + badge.radius < 276.0
+      expect picture.circles.count(circle => circle.touches(badge)) == 1
+      expect not picture.arrows.any(arrow => arrow.head.touches(badge))
+
+      fall = picture.arrows[2 + at]  // A heave has two arrows of its own.
+      expect fall.tail.touches(on_rope) and not fall.head.touches(on_rope)
+      expect 276.0 <= fall.head.y + fall.head.radius < 300.0
+    }
+  }
+}
