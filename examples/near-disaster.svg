@@ -179,11 +179,11 @@
     c16 -2 16 -8 2 -7 s-12 8 6 9' fill='none' stroke='#5d4630' stroke-width='1.8'/>
   <use href='#hauling'/><path d='M53 -92 L38 -56' fill='none' stroke='#d9232e' stroke-width='4' marker-end='url(#arrowhead)'/>
 </g><path d='M224 46 V281' stroke='#66738a' stroke-dasharray='2 4' opacity='0.6'/>
+
 <g transform='translate(224 46) rotate(2.0)'>
   <path d='M0 0 V188' stroke='#5d4630' stroke-width='1.8'/>
   <g transform='translate(0 188) scale(0.48)'><use href='#handle'/><g transform='translate(-17 39) rotate(0) scale(1)'><use href='#bread'/></g><g transform='translate(19 39) rotate(0) scale(0.9)'><use href='#dates'/></g><g transform='translate(3 33) rotate(0) scale(1.15)'><use href='#jar'/></g><use href='#wicker'/></g>
-</g>
-<g transform='translate(88 102)'>
+</g><g transform='translate(88 102)'>
   <circle r='68' fill='#fff'/><path d='M-18.5 50.7 A54 54 0 0 0 18.5 50.7' fill='none' stroke='#a9dbb0' stroke-width='15'/>
   <g transform='rotate(2)'>
     <path d='M0 -68 V-34' stroke='#5d4630' stroke-width='3'/>
@@ -216,11 +216,11 @@
     c16 -2 16 -8 2 -7 s-12 8 6 9' fill='none' stroke='#5d4630' stroke-width='1.8'/>
   <use href='#heaving'/><path d='M53 -96 L30 -44' fill='none' stroke='#d9232e' stroke-width='4' marker-end='url(#arrowhead)'/><path d='M67 -90 L44 -38' fill='none' stroke='#d9232e' stroke-width='4' marker-end='url(#arrowhead)'/>
 </g><path d='M224 46 V254' stroke='#66738a' stroke-dasharray='2 4' opacity='0.6'/>
+
 <g transform='translate(224 46) rotate(2.0)'>
   <path d='M0 0 V161' stroke='#5d4630' stroke-width='1.8'/>
   <g transform='translate(0 161) scale(0.48)'><use href='#handle'/><g transform='translate(-17 39) rotate(0) scale(1)'><use href='#bread'/></g><g transform='translate(19 39) rotate(0) scale(0.9)'><use href='#dates'/></g><g transform='translate(3 33) rotate(0) scale(1.15)'><use href='#jar'/></g><use href='#wicker'/></g>
-</g>
-<g transform='translate(88 102)'>
+</g><g transform='translate(88 102)'>
   <circle r='68' fill='#fff'/><path d='M-18.5 50.7 A54 54 0 0 0 18.5 50.7' fill='none' stroke='#a9dbb0' stroke-width='15'/>
   <g transform='rotate(2)'>
     <path d='M0 -68 V-34' stroke='#5d4630' stroke-width='3'/>
@@ -253,11 +253,11 @@
     c16 -2 16 -8 2 -7 s-12 8 6 9' fill='none' stroke='#5d4630' stroke-width='1.8'/>
   <use href='#heaving'/><path d='M53 -96 L30 -44' fill='none' stroke='#d9232e' stroke-width='4' marker-end='url(#arrowhead)'/><path d='M67 -90 L44 -38' fill='none' stroke='#d9232e' stroke-width='4' marker-end='url(#arrowhead)'/>
 </g><path d='M224 46 V235' stroke='#66738a' stroke-dasharray='2 4' opacity='0.6'/>
+
 <g transform='translate(224 46) rotate(3.0)'>
   <path d='M0 0 V142' stroke='#5d4630' stroke-width='1.8'/>
   <g transform='translate(0 142) scale(0.48)'><use href='#handle'/><g transform='translate(-17 39) rotate(0) scale(1)'><use href='#bread'/></g><g transform='translate(19 39) rotate(0) scale(0.9)'><use href='#dates'/></g><g transform='translate(3 33) rotate(0) scale(1.15)'><use href='#jar'/></g><use href='#wicker'/></g>
-</g>
-<g transform='translate(88 102)'>
+</g><g transform='translate(88 102)'>
   <circle r='68' fill='#fff'/><path d='M-18.5 50.7 A54 54 0 0 0 18.5 50.7' fill='none' stroke='#a9dbb0' stroke-width='15'/>
   <g transform='rotate(3)'>
     <path d='M0 -68 V-34' stroke='#5d4630' stroke-width='3'/>
@@ -290,11 +290,11 @@
     c16 -2 16 -8 2 -7 s-12 8 6 9' fill='none' stroke='#5d4630' stroke-width='1.8'/>
   <use href='#heaving'/><path d='M53 -96 L30 -44' fill='none' stroke='#d9232e' stroke-width='4' marker-end='url(#arrowhead)'/><path d='M67 -90 L44 -38' fill='none' stroke='#d9232e' stroke-width='4' marker-end='url(#arrowhead)'/>
 </g><path d='M224 46 V217' stroke='#66738a' stroke-dasharray='2 4' opacity='0.6'/>
+
 <g transform='translate(224 46) rotate(4.0)'>
   <path d='M0 0 V124' stroke='#5d4630' stroke-width='1.8'/>
   <g transform='translate(0 124) scale(0.48)'><use href='#handle'/><g transform='translate(-17 39) rotate(0) scale(1)'><use href='#bread'/></g><g transform='translate(19 39) rotate(0) scale(0.9)'><use href='#dates'/></g><g transform='translate(3 33) rotate(0) scale(1.15)'><use href='#jar'/></g><use href='#wicker'/></g>
-</g>
-<g transform='translate(88 102)'>
+</g><g transform='translate(88 102)'>
   <circle r='68' fill='#fff'/><path d='M-18.5 50.7 A54 54 0 0 0 18.5 50.7' fill='none' stroke='#a9dbb0' stroke-width='15'/>
   <g transform='rotate(4)'>
     <path d='M0 -68 V-34' stroke='#5d4630' stroke-width='3'/>
@@ -327,11 +327,11 @@
     c16 -2 16 -8 2 -7 s-12 8 6 9' fill='none' stroke='#5d4630' stroke-width='1.8'/>
   <use href='#hauling'/><path d='M53 -92 L38 -56' fill='none' stroke='#d9232e' stroke-width='4' marker-end='url(#arrowhead)'/>
 </g><path d='M224 46 V208' stroke='#66738a' stroke-dasharray='2 4' opacity='0.6'/>
+
 <g transform='translate(224 46) rotate(4.0)'>
   <path d='M0 0 V115' stroke='#5d4630' stroke-width='1.8'/>
   <g transform='translate(0 115) scale(0.48)'><use href='#handle'/><g transform='translate(-17 39) rotate(0) scale(1)'><use href='#bread'/></g><g transform='translate(19 39) rotate(0) scale(0.9)'><use href='#dates'/></g><g transform='translate(3 33) rotate(0) scale(1.15)'><use href='#jar'/></g><use href='#wicker'/></g>
-</g>
-<g transform='translate(88 102)'>
+</g><g transform='translate(88 102)'>
   <circle r='68' fill='#fff'/><path d='M-18.5 50.7 A54 54 0 0 0 18.5 50.7' fill='none' stroke='#a9dbb0' stroke-width='15'/>
   <g transform='rotate(4)'>
     <path d='M0 -68 V-34' stroke='#5d4630' stroke-width='3'/>
@@ -364,11 +364,11 @@
     c16 -2 16 -8 2 -7 s-12 8 6 9' fill='none' stroke='#5d4630' stroke-width='1.8'/>
   <use href='#heaving'/><path d='M53 -96 L30 -44' fill='none' stroke='#d9232e' stroke-width='4' marker-end='url(#arrowhead)'/><path d='M67 -90 L44 -38' fill='none' stroke='#d9232e' stroke-width='4' marker-end='url(#arrowhead)'/>
 </g><path d='M224 46 V180' stroke='#66738a' stroke-dasharray='2 4' opacity='0.6'/>
+
 <g transform='translate(224 46) rotate(6.0)'>
   <path d='M0 0 V87' stroke='#5d4630' stroke-width='1.8'/>
   <g transform='translate(0 87) scale(0.48)'><use href='#handle'/><g transform='translate(-17 39) rotate(0) scale(1)'><use href='#bread'/></g><g transform='translate(19 39) rotate(0) scale(0.9)'><use href='#dates'/></g><g transform='translate(3 33) rotate(0) scale(1.15)'><use href='#jar'/></g><use href='#wicker'/></g>
-</g>
-<g transform='translate(88 102)'>
+</g><g transform='translate(88 102)'>
   <circle r='68' fill='#fff'/><path d='M-18.5 50.7 A54 54 0 0 0 18.5 50.7' fill='none' stroke='#a9dbb0' stroke-width='15'/>
   <g transform='rotate(6)'>
     <path d='M0 -68 V-34' stroke='#5d4630' stroke-width='3'/>
@@ -401,11 +401,11 @@
     c16 -2 16 -8 2 -7 s-12 8 6 9' fill='none' stroke='#5d4630' stroke-width='1.8'/>
   <use href='#heaving'/><path d='M53 -96 L30 -44' fill='none' stroke='#d9232e' stroke-width='4' marker-end='url(#arrowhead)'/><path d='M67 -90 L44 -38' fill='none' stroke='#d9232e' stroke-width='4' marker-end='url(#arrowhead)'/>
 </g><path d='M224 46 V161' stroke='#66738a' stroke-dasharray='2 4' opacity='0.6'/>
+
 <g transform='translate(224 46) rotate(12.0)'>
   <path d='M0 0 V69' stroke='#5d4630' stroke-width='1.8'/>
   <g transform='translate(0 69) scale(0.48)'><use href='#handle'/><g transform='translate(-17 39) rotate(0) scale(1)'><use href='#bread'/></g><g transform='translate(19 39) rotate(0) scale(0.9)'><use href='#dates'/></g><g transform='translate(3 33) rotate(0) scale(1.15)'><use href='#jar'/></g><use href='#wicker'/></g>
-</g>
-<g transform='translate(88 102)'>
+</g><g transform='translate(88 102)'>
   <circle r='68' fill='#fff'/><path d='M-18.5 50.7 A54 54 0 0 0 18.5 50.7' fill='none' stroke='#a9dbb0' stroke-width='15'/>
   <g transform='rotate(12)'>
     <path d='M0 -68 V-34' stroke='#5d4630' stroke-width='3'/>
@@ -438,11 +438,11 @@
     c16 -2 16 -8 2 -7 s-12 8 6 9' fill='none' stroke='#5d4630' stroke-width='1.8'/>
   <use href='#hauling'/><path d='M53 -92 L38 -56' fill='none' stroke='#d9232e' stroke-width='4' marker-end='url(#arrowhead)'/>
 </g><path d='M224 46 V146' stroke='#66738a' stroke-dasharray='2 4' opacity='0.6'/>
+
 <g transform='translate(224 46) rotate(14.0)'>
   <path d='M0 0 V55' stroke='#5d4630' stroke-width='1.8'/>
   <g transform='translate(0 55) scale(0.48)'><use href='#handle'/><g transform='translate(-17 39) rotate(0) scale(1)'><use href='#bread'/></g><g transform='translate(19 39) rotate(0) scale(0.9)'><use href='#dates'/></g><g transform='translate(3 33) rotate(0) scale(1.15)'><use href='#jar'/></g><use href='#wicker'/></g>
-</g>
-<g transform='translate(88 102)'>
+</g><g transform='translate(88 102)'>
   <circle r='68' fill='#fff'/><path d='M-18.5 50.7 A54 54 0 0 0 18.5 50.7' fill='none' stroke='#a9dbb0' stroke-width='15'/>
   <g transform='rotate(14)'>
     <path d='M0 -68 V-34' stroke='#5d4630' stroke-width='3'/>
@@ -475,13 +475,13 @@
     c16 -2 16 -8 2 -7 s-12 8 6 9' fill='none' stroke='#5d4630' stroke-width='1.8'/>
   <use href='#heaving'/><path d='M53 -96 L30 -44' fill='none' stroke='#d9232e' stroke-width='4' marker-end='url(#arrowhead)'/><path d='M67 -90 L44 -38' fill='none' stroke='#d9232e' stroke-width='4' marker-end='url(#arrowhead)'/>
 </g><path d='M224 46 V122' stroke='#66738a' stroke-dasharray='2 4' opacity='0.6'/>
+<path d='M203 96 Q188 96 188 200 V278' fill='none' stroke='#d9232e' stroke-width='4' marker-end='url(#arrowhead)'/>
+<circle cx='188' cy='200' r='17' fill='#fff' stroke='#d9232e' stroke-width='2.5'/>
+<g transform='translate(188 200) rotate(215) scale(1)'><use href='#jar'/></g>
 <g transform='translate(224 46) rotate(22.0)'>
   <path d='M0 0 V32' stroke='#5d4630' stroke-width='1.8'/>
   <g transform='translate(0 32) scale(0.48)'><use href='#handle'/><g transform='translate(-17 39) rotate(0) scale(1)'><use href='#bread'/></g><g transform='translate(19 39) rotate(0) scale(0.9)'><use href='#dates'/></g><use href='#wicker'/></g>
-</g>
-<path d='M195 114 Q188 136 188 200 V266' fill='none' stroke='#d9232e' stroke-width='4' marker-end='url(#arrowhead)'/>
-<circle cx='188' cy='200' r='17' fill='#fff' stroke='#d9232e' stroke-width='2.5'/>
-<g transform='translate(188 200) rotate(215) scale(1)'><use href='#jar'/></g><g transform='translate(88 102)'>
+</g><g transform='translate(88 102)'>
   <circle r='68' fill='#fff'/><path d='M-18.5 50.7 A54 54 0 0 0 18.5 50.7' fill='none' stroke='#a9dbb0' stroke-width='15'/>
   <g transform='rotate(22)'>
     <path d='M0 -68 V-34' stroke='#5d4630' stroke-width='3'/>
@@ -518,11 +518,11 @@
     c16 -2 16 -8 2 -7 s-12 8 6 9' fill='none' stroke='#5d4630' stroke-width='1.8'/>
   <use href='#slipping'/><path d='M42 -58 L57 -94' fill='none' stroke='#d9232e' stroke-width='4' marker-end='url(#arrowhead)'/>
 </g><path d='M224 46 V119' stroke='#66738a' stroke-dasharray='2 4' opacity='0.6'/>
+
 <g transform='translate(224 46) rotate(28.0)'>
   <path d='M0 0 V32' stroke='#5d4630' stroke-width='1.8'/>
   <g transform='translate(0 32) scale(0.48)'><use href='#handle'/><g transform='translate(-17 39) rotate(0) scale(1)'><use href='#bread'/></g><g transform='translate(19 39) rotate(0) scale(0.9)'><use href='#dates'/></g><use href='#wicker'/></g>
-</g>
-<g transform='translate(88 102)'>
+</g><g transform='translate(88 102)'>
   <circle r='68' fill='#fff'/><path d='M-34.7 41.4 A54 54 0 0 0 34.7 41.4' fill='none' stroke='#a9dbb0' stroke-width='15'/>
   <g transform='rotate(28)'>
     <path d='M0 -68 V-34' stroke='#5d4630' stroke-width='3'/>
@@ -555,11 +555,11 @@
     c16 -2 16 -8 2 -7 s-12 8 6 9' fill='none' stroke='#5d4630' stroke-width='1.8'/>
   <use href='#hauling'/><path d='M53 -92 L38 -56' fill='none' stroke='#d9232e' stroke-width='4' marker-end='url(#arrowhead)'/>
 </g><path d='M224 46 V107' stroke='#66738a' stroke-dasharray='2 4' opacity='0.6'/>
+
 <g transform='translate(224 46) rotate(2.0)'>
   <path d='M0 0 V14' stroke='#5d4630' stroke-width='1.8'/>
   <g transform='translate(0 14) scale(0.48)'><use href='#handle'/><g transform='translate(-17 39) rotate(0) scale(1)'><use href='#bread'/></g><g transform='translate(19 39) rotate(0) scale(0.9)'><use href='#dates'/></g><use href='#wicker'/></g>
-</g>
-<g transform='translate(88 102)'>
+</g><g transform='translate(88 102)'>
   <circle r='68' fill='#fff'/><path d='M-34.7 41.4 A54 54 0 0 0 34.7 41.4' fill='none' stroke='#a9dbb0' stroke-width='15'/>
   <g transform='rotate(2)'>
     <path d='M0 -68 V-34' stroke='#5d4630' stroke-width='3'/>

@@ -179,11 +179,11 @@
     c16 -2 16 -8 2 -7 s-12 8 6 9' fill='none' stroke='#5d4630' stroke-width='1.8'/>
   <use href='#hauling'/><path d='M53 -92 L38 -56' fill='none' stroke='#d9232e' stroke-width='4' marker-end='url(#arrowhead)'/>
 </g><path d='M224 46 V286' stroke='#66738a' stroke-dasharray='2 4' opacity='0.6'/>
+
 <g transform='translate(224 46) rotate(1.0)'>
   <path d='M0 0 V193' stroke='#5d4630' stroke-width='1.8'/>
   <g transform='translate(0 193) scale(0.48)'><use href='#handle'/><g transform='translate(-17 39) rotate(0) scale(1)'><use href='#bread'/></g><g transform='translate(19 39) rotate(0) scale(0.9)'><use href='#dates'/></g><g transform='translate(3 33) rotate(0) scale(1.15)'><use href='#jar'/></g><use href='#wicker'/></g>
-</g>
-<g transform='translate(88 102)'>
+</g><g transform='translate(88 102)'>
   <circle r='68' fill='#fff'/><path d='M-18.5 50.7 A54 54 0 0 0 18.5 50.7' fill='none' stroke='#a9dbb0' stroke-width='15'/>
   <g transform='rotate(1)'>
     <path d='M0 -68 V-34' stroke='#5d4630' stroke-width='3'/>
@@ -216,11 +216,11 @@
     c16 -2 16 -8 2 -7 s-12 8 6 9' fill='none' stroke='#5d4630' stroke-width='1.8'/>
   <use href='#hauling'/><path d='M53 -92 L38 -56' fill='none' stroke='#d9232e' stroke-width='4' marker-end='url(#arrowhead)'/>
 </g><path d='M224 46 V272' stroke='#66738a' stroke-dasharray='2 4' opacity='0.6'/>
+
 <g transform='translate(224 46) rotate(2.0)'>
   <path d='M0 0 V179' stroke='#5d4630' stroke-width='1.8'/>
   <g transform='translate(0 179) scale(0.48)'><use href='#handle'/><g transform='translate(-17 39) rotate(0) scale(1)'><use href='#bread'/></g><g transform='translate(19 39) rotate(0) scale(0.9)'><use href='#dates'/></g><g transform='translate(3 33) rotate(0) scale(1.15)'><use href='#jar'/></g><use href='#wicker'/></g>
-</g>
-<g transform='translate(88 102)'>
+</g><g transform='translate(88 102)'>
   <circle r='68' fill='#fff'/><path d='M-18.5 50.7 A54 54 0 0 0 18.5 50.7' fill='none' stroke='#a9dbb0' stroke-width='15'/>
   <g transform='rotate(2)'>
     <path d='M0 -68 V-34' stroke='#5d4630' stroke-width='3'/>
@@ -253,11 +253,11 @@
     c16 -2 16 -8 2 -7 s-12 8 6 9' fill='none' stroke='#5d4630' stroke-width='1.8'/>
   <use href='#heaving'/><path d='M53 -96 L30 -44' fill='none' stroke='#d9232e' stroke-width='4' marker-end='url(#arrowhead)'/><path d='M67 -90 L44 -38' fill='none' stroke='#d9232e' stroke-width='4' marker-end='url(#arrowhead)'/>
 </g><path d='M224 46 V245' stroke='#66738a' stroke-dasharray='2 4' opacity='0.6'/>
+
 <g transform='translate(224 46) rotate(2.0)'>
   <path d='M0 0 V152' stroke='#5d4630' stroke-width='1.8'/>
   <g transform='translate(0 152) scale(0.48)'><use href='#handle'/><g transform='translate(-17 39) rotate(0) scale(1)'><use href='#bread'/></g><g transform='translate(19 39) rotate(0) scale(0.9)'><use href='#dates'/></g><g transform='translate(3 33) rotate(0) scale(1.15)'><use href='#jar'/></g><use href='#wicker'/></g>
-</g>
-<g transform='translate(88 102)'>
+</g><g transform='translate(88 102)'>
   <circle r='68' fill='#fff'/><path d='M-18.5 50.7 A54 54 0 0 0 18.5 50.7' fill='none' stroke='#a9dbb0' stroke-width='15'/>
   <g transform='rotate(2)'>
     <path d='M0 -68 V-34' stroke='#5d4630' stroke-width='3'/>
@@ -290,11 +290,11 @@
     c16 -2 16 -8 2 -7 s-12 8 6 9' fill='none' stroke='#5d4630' stroke-width='1.8'/>
   <use href='#hauling'/><path d='M53 -92 L38 -56' fill='none' stroke='#d9232e' stroke-width='4' marker-end='url(#arrowhead)'/>
 </g><path d='M224 46 V226' stroke='#66738a' stroke-dasharray='2 4' opacity='0.6'/>
+
 <g transform='translate(224 46) rotate(1.0)'>
   <path d='M0 0 V133' stroke='#5d4630' stroke-width='1.8'/>
   <g transform='translate(0 133) scale(0.48)'><use href='#handle'/><g transform='translate(-17 39) rotate(0) scale(1)'><use href='#bread'/></g><g transform='translate(19 39) rotate(0) scale(0.9)'><use href='#dates'/></g><g transform='translate(3 33) rotate(0) scale(1.15)'><use href='#jar'/></g><use href='#wicker'/></g>
-</g>
-<g transform='translate(88 102)'>
+</g><g transform='translate(88 102)'>
   <circle r='68' fill='#fff'/><path d='M-18.5 50.7 A54 54 0 0 0 18.5 50.7' fill='none' stroke='#a9dbb0' stroke-width='15'/>
   <g transform='rotate(1)'>
     <path d='M0 -68 V-34' stroke='#5d4630' stroke-width='3'/>
@@ -327,11 +327,11 @@
     c16 -2 16 -8 2 -7 s-12 8 6 9' fill='none' stroke='#5d4630' stroke-width='1.8'/>
   <use href='#heaving'/><path d='M53 -96 L30 -44' fill='none' stroke='#d9232e' stroke-width='4' marker-end='url(#arrowhead)'/><path d='M67 -90 L44 -38' fill='none' stroke='#d9232e' stroke-width='4' marker-end='url(#arrowhead)'/>
 </g><path d='M224 46 V208' stroke='#66738a' stroke-dasharray='2 4' opacity='0.6'/>
+
 <g transform='translate(224 46) rotate(6.0)'>
   <path d='M0 0 V115' stroke='#5d4630' stroke-width='1.8'/>
   <g transform='translate(0 115) scale(0.48)'><use href='#handle'/><g transform='translate(-17 39) rotate(0) scale(1)'><use href='#bread'/></g><g transform='translate(19 39) rotate(0) scale(0.9)'><use href='#dates'/></g><g transform='translate(3 33) rotate(0) scale(1.15)'><use href='#jar'/></g><use href='#wicker'/></g>
-</g>
-<g transform='translate(88 102)'>
+</g><g transform='translate(88 102)'>
   <circle r='68' fill='#fff'/><path d='M-18.5 50.7 A54 54 0 0 0 18.5 50.7' fill='none' stroke='#a9dbb0' stroke-width='15'/>
   <g transform='rotate(6)'>
     <path d='M0 -68 V-34' stroke='#5d4630' stroke-width='3'/>
@@ -364,11 +364,11 @@
     c16 -2 16 -8 2 -7 s-12 8 6 9' fill='none' stroke='#5d4630' stroke-width='1.8'/>
   <use href='#hauling'/><path d='M53 -92 L38 -56' fill='none' stroke='#d9232e' stroke-width='4' marker-end='url(#arrowhead)'/>
 </g><path d='M224 46 V189' stroke='#66738a' stroke-dasharray='2 4' opacity='0.6'/>
+
 <g transform='translate(224 46) rotate(3.0)'>
   <path d='M0 0 V96' stroke='#5d4630' stroke-width='1.8'/>
   <g transform='translate(0 96) scale(0.48)'><use href='#handle'/><g transform='translate(-17 39) rotate(0) scale(1)'><use href='#bread'/></g><g transform='translate(19 39) rotate(0) scale(0.9)'><use href='#dates'/></g><g transform='translate(3 33) rotate(0) scale(1.15)'><use href='#jar'/></g><use href='#wicker'/></g>
-</g>
-<g transform='translate(88 102)'>
+</g><g transform='translate(88 102)'>
   <circle r='68' fill='#fff'/><path d='M-18.5 50.7 A54 54 0 0 0 18.5 50.7' fill='none' stroke='#a9dbb0' stroke-width='15'/>
   <g transform='rotate(3)'>
     <path d='M0 -68 V-34' stroke='#5d4630' stroke-width='3'/>
@@ -401,11 +401,11 @@
     c16 -2 16 -8 2 -7 s-12 8 6 9' fill='none' stroke='#5d4630' stroke-width='1.8'/>
   <use href='#heaving'/><path d='M53 -96 L30 -44' fill='none' stroke='#d9232e' stroke-width='4' marker-end='url(#arrowhead)'/><path d='M67 -90 L44 -38' fill='none' stroke='#d9232e' stroke-width='4' marker-end='url(#arrowhead)'/>
 </g><path d='M224 46 V171' stroke='#66738a' stroke-dasharray='2 4' opacity='0.6'/>
+
 <g transform='translate(224 46) rotate(3.0)'>
   <path d='M0 0 V78' stroke='#5d4630' stroke-width='1.8'/>
   <g transform='translate(0 78) scale(0.48)'><use href='#handle'/><g transform='translate(-17 39) rotate(0) scale(1)'><use href='#bread'/></g><g transform='translate(19 39) rotate(0) scale(0.9)'><use href='#dates'/></g><g transform='translate(3 33) rotate(0) scale(1.15)'><use href='#jar'/></g><use href='#wicker'/></g>
-</g>
-<g transform='translate(88 102)'>
+</g><g transform='translate(88 102)'>
   <circle r='68' fill='#fff'/><path d='M-18.5 50.7 A54 54 0 0 0 18.5 50.7' fill='none' stroke='#a9dbb0' stroke-width='15'/>
   <g transform='rotate(3)'>
     <path d='M0 -68 V-34' stroke='#5d4630' stroke-width='3'/>
@@ -438,11 +438,11 @@
     c16 -2 16 -8 2 -7 s-12 8 6 9' fill='none' stroke='#5d4630' stroke-width='1.8'/>
   <use href='#heaving'/><path d='M53 -96 L30 -44' fill='none' stroke='#d9232e' stroke-width='4' marker-end='url(#arrowhead)'/><path d='M67 -90 L44 -38' fill='none' stroke='#d9232e' stroke-width='4' marker-end='url(#arrowhead)'/>
 </g><path d='M224 46 V152' stroke='#66738a' stroke-dasharray='2 4' opacity='0.6'/>
+
 <g transform='translate(224 46) rotate(9.0)'>
   <path d='M0 0 V60' stroke='#5d4630' stroke-width='1.8'/>
   <g transform='translate(0 60) scale(0.48)'><use href='#handle'/><g transform='translate(-17 39) rotate(0) scale(1)'><use href='#bread'/></g><g transform='translate(19 39) rotate(0) scale(0.9)'><use href='#dates'/></g><g transform='translate(3 33) rotate(0) scale(1.15)'><use href='#jar'/></g><use href='#wicker'/></g>
-</g>
-<g transform='translate(88 102)'>
+</g><g transform='translate(88 102)'>
   <circle r='68' fill='#fff'/><path d='M-18.5 50.7 A54 54 0 0 0 18.5 50.7' fill='none' stroke='#a9dbb0' stroke-width='15'/>
   <g transform='rotate(9)'>
     <path d='M0 -68 V-34' stroke='#5d4630' stroke-width='3'/>
@@ -475,11 +475,11 @@
     c16 -2 16 -8 2 -7 s-12 8 6 9' fill='none' stroke='#5d4630' stroke-width='1.8'/>
   <use href='#hauling'/><path d='M53 -92 L38 -56' fill='none' stroke='#d9232e' stroke-width='4' marker-end='url(#arrowhead)'/>
 </g><path d='M224 46 V143' stroke='#66738a' stroke-dasharray='2 4' opacity='0.6'/>
+
 <g transform='translate(224 46) rotate(9.0)'>
   <path d='M0 0 V50' stroke='#5d4630' stroke-width='1.8'/>
   <g transform='translate(0 50) scale(0.48)'><use href='#handle'/><g transform='translate(-17 39) rotate(0) scale(1)'><use href='#bread'/></g><g transform='translate(19 39) rotate(0) scale(0.9)'><use href='#dates'/></g><g transform='translate(3 33) rotate(0) scale(1.15)'><use href='#jar'/></g><use href='#wicker'/></g>
-</g>
-<g transform='translate(88 102)'>
+</g><g transform='translate(88 102)'>
   <circle r='68' fill='#fff'/><path d='M-18.5 50.7 A54 54 0 0 0 18.5 50.7' fill='none' stroke='#a9dbb0' stroke-width='15'/>
   <g transform='rotate(9)'>
     <path d='M0 -68 V-34' stroke='#5d4630' stroke-width='3'/>
@@ -513,11 +513,11 @@
     c16 -2 16 -8 2 -7 s-12 8 6 9' fill='none' stroke='#5d4630' stroke-width='1.8'/>
   <use href='#heaving'/><path d='M53 -96 L30 -44' fill='none' stroke='#d9232e' stroke-width='4' marker-end='url(#arrowhead)'/><path d='M67 -90 L44 -38' fill='none' stroke='#d9232e' stroke-width='4' marker-end='url(#arrowhead)'/>
 </g><path d='M224 46 V125' stroke='#66738a' stroke-dasharray='2 4' opacity='0.6'/>
+
 <g transform='translate(224 46) rotate(9.0)'>
   <path d='M0 0 V32' stroke='#5d4630' stroke-width='1.8'/>
   <g transform='translate(0 32) scale(0.48)'><use href='#handle'/><g transform='translate(-17 39) rotate(0) scale(1)'><use href='#bread'/></g><g transform='translate(19 39) rotate(0) scale(0.9)'><use href='#dates'/></g><g transform='translate(3 33) rotate(0) scale(1.15)'><use href='#jar'/></g><use href='#wicker'/></g>
-</g>
-<g transform='translate(88 102)'>
+</g><g transform='translate(88 102)'>
   <circle r='68' fill='#fff'/><path d='M-18.5 50.7 A54 54 0 0 0 18.5 50.7' fill='none' stroke='#a9dbb0' stroke-width='15'/>
   <g transform='rotate(9)'>
     <path d='M0 -68 V-34' stroke='#5d4630' stroke-width='3'/>
@@ -551,11 +551,11 @@
     c16 -2 16 -8 2 -7 s-12 8 6 9' fill='none' stroke='#5d4630' stroke-width='1.8'/>
   <use href='#hauling'/><path d='M53 -92 L38 -56' fill='none' stroke='#d9232e' stroke-width='4' marker-end='url(#arrowhead)'/>
 </g><path d='M224 46 V107' stroke='#66738a' stroke-dasharray='2 4' opacity='0.6'/>
+
 <g transform='translate(224 46) rotate(3.0)'>
   <path d='M0 0 V14' stroke='#5d4630' stroke-width='1.8'/>
   <g transform='translate(0 14) scale(0.48)'><use href='#handle'/><g transform='translate(-17 39) rotate(0) scale(1)'><use href='#bread'/></g><g transform='translate(19 39) rotate(0) scale(0.9)'><use href='#dates'/></g><g transform='translate(3 33) rotate(0) scale(1.15)'><use href='#jar'/></g><use href='#wicker'/></g>
-</g>
-<g transform='translate(88 102)'>
+</g><g transform='translate(88 102)'>
   <circle r='68' fill='#fff'/><path d='M-18.5 50.7 A54 54 0 0 0 18.5 50.7' fill='none' stroke='#a9dbb0' stroke-width='15'/>
   <g transform='rotate(3)'>
     <path d='M0 -68 V-34' stroke='#5d4630' stroke-width='3'/>

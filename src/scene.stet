@@ -83,21 +83,25 @@ fn basket_on_rope(bar: Bar) -> Html {
   y = (F64(pulley_y) + middle * angle.cos()).to_int_clamped(0, height)
   """
     <path d='M{pulley_x} {pulley_y} V{y + 26}' stroke='{faint}' stroke-dasharray='2 4' opacity='0.6'/>
+    {bar.spilled.map(item => falling(item, x, y))}
     <g transform='translate({pulley_x} {pulley_y}) rotate({angle.to_degrees().to_fixed(1)})'>
       <path d='M0 0 V{length}' stroke='#5d4630' stroke-width='1.8'/>
       <g transform='translate(0 {length}) scale(0.48)'>{hanging_basket(bar.kept)}</g>
     </g>
-    {bar.spilled.map(item => falling(item, x, y))}
     """
 }
 
+// An arrow runs from the basket's middle to where the item will lie. The item's badge rides on it,
+// or beside the basket if there's no room below.
 fn falling(item: Item, from_x: Int, from_y: Int) -> Html {
   x = landing_x(item)
-  y = (from_y + ground_y) / 2 + 18 * Int(item) - 22
+  is_low = from_y > ground_y - 90
+  y = if is_low { ground_y - 4 } else { (from_y + ground_y) / 2 + 24 * Int(item) - 34 }
+  (badge_x, badge_y) = if is_low { (from_x + 44, from_y - 22) } else { (x, y) }
   """
-    {red_arrow("M{(from_x + x) / 2} {from_y + 18} Q{x} {from_y + 40} {x} {y} V{ground_y - 10}")}
-    <circle cx='{x}' cy='{y}' r='17' fill='#fff' stroke='{red}' stroke-width='2.5'/>
-    {icon(item, x, y, turn: 215)}
+    {red_arrow("M{from_x} {from_y} Q{x} {from_y} {x} {y} V{ground_y + 2}")}
+    <circle cx='{badge_x}' cy='{badge_y}' r='17' fill='#fff' stroke='{red}' stroke-width='2.5'/>
+    {icon(item, badge_x, badge_y, turn: 215)}
     """
 }
 
