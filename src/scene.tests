@@ -45,6 +45,7 @@ data Picture {
   baskets: List<Disc> = [],  // The one on the rope, and then the one in the close-up.
   circles: List<Disc> = [],  // A badge for each falling item, and then the close-up.
   arrows: List<Arrow> = [],  // The novice's, each falling item's, and then the close-up's.
+  green_ends: List<Disc> = [],
 }
 
 fn measure(bar: Bar) -> Picture {
@@ -60,6 +61,13 @@ fn measure(bar: Bar) -> Picture {
     if tag.starts_with("circle") and not tag.contains("fill='none'") {
       (x, y) = (numbers(tag, " cx='").first() else 0.0, numbers(tag, " cy='").first() else 0.0)
       picture.circles.push(Disc { x, y, radius: numbers(tag, " r='")[0] }.placed(groups))
+    }
+
+    if tag.contains("stroke='#a9dbb0'") {
+      path = numbers(tag, " d='")
+      for at in [0, path.size - 2] {
+        picture.green_ends.push(Disc { x: path[at], y: path[at + 1], radius: 0.0 }.placed(groups))
+      }
     }
 
     if tag.contains("#arrowhead") {
@@ -136,4 +144,22 @@ test "each item falls in plain view, on an arrow from the basket to the ground" 
       expect 276.0 <= fall.head.y + fall.head.radius < 300.0
     }
   }
+}
+
+// How many degrees from straight down this is, in the close-up.
+fn Picture.dial(self, disc: Disc) -> F64 {
+  close_up = @circles[@circles.size - 1]
+  (disc.x - close_up.x).atan2(disc.y - close_up.y).to_degrees().abs()
+}
+
+// How many of the close-up's two arrows leave the green, to the nearest degree. In art.svg, an
+// arrow's tip is 9.6 beyond the end of its path, which on the dial is 10 degrees.
+fn Picture.arrows_off_the_green(self) -> Int {
+  @arrows.last_items(2).count(arrow => {
+    @green_ends.any(end => (@dial(arrow.head) + 10.0).round() > @dial(end).round())
+  })
+}
+
+test "a swing of 14° is safe for the jar, so its arrows are on the green" {
+  expect measure_panel("//^.".repeat(7) + "////", 8).arrows_off_the_green() == 0
 }
