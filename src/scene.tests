@@ -1,6 +1,6 @@
 // These tests measure the picture from its SVG, to see that one part doesn't hide another.
 import ./ascent { Ascent, Step }
-import ./basket { full_basket }
+import ./basket { full_basket, parse_basket }
 import ./notation { parse_line }
 import ./rope { Rope }
 import ./score
@@ -95,9 +95,14 @@ test "a swing of 66° at 28 cubits doesn't hide the basket behind the close-up" 
   expect not picture.baskets[0].touches(close_up)
 }
 
-fn measure_moment(mark: Mark, rope: Rope, take spilled: List<Item>) -> Picture {
+fn measure_moment(
+  mark: Mark,
+  rope: Rope,
+  take spilled: List<Item>,
+  kept: Basket = full_basket,
+) -> Picture {
   shown = Step { mark, tick: 0, before: rope, after: rope }
-  measure(Bar { steps: [shown], spilled, kept: full_basket, shown })
+  measure(Bar { steps: [shown], spilled, kept, shown })
 }
 
 test "at any height and swing, the basket is clear of the close-up and the novice's arrows" {
@@ -162,4 +167,21 @@ fn Picture.arrows_off_the_green(self) -> Int {
 
 test "a swing of 14° is safe for the jar, so its arrows are on the green" {
   expect measure_panel("//^.".repeat(7) + "////", 8).arrows_off_the_green() == 0
+}
+
+test "the arrows leave the green just when the swing spills the item, and never fall short" {
+  (item, limit) = each((Item.bread, 65), (:dates, 40), (:jar, 20))
+  swing = each(1..=75)
+  rope = Rope { height: 35, swing: swing * each(1, -1) }
+  picture = if swing > limit {
+    measure_moment(:haul, rope, [item], parse_basket("nothing"))
+  } else {
+    measure_moment(:haul, rope, [], parse_basket(item.name))
+  }
+
+  expect picture.green_ends.map(end => picture.dial(end).round()) == [F64(limit), F64(limit)]
+  expect picture.arrows_off_the_green() == if swing > limit { 2 } else { 0 }
+  for arrow in picture.arrows.last_items(2) {
+    expect (picture.dial(arrow.head) + 10.0).round() >= F64(swing)
+  }
 }
