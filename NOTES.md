@@ -34,6 +34,8 @@
 - In a closing bar, the bread, dates and jar that arrived knock once each on beats 1, 2 and 3, and
   the hermit hums an amen on beat 4.
 - A panel's close-up has the basket's true tilt. On the rope, a wide swing is drawn narrower to fit.
+- The close-up's green spans the limit of the item that spills there, or else of the next to go. The
+  arrows' tips leave it only in a spill.
 - Marks that are left over at the top aren't played or drawn, and the report counts them.
 - An ascent of more than six hours is refused, since a WAV file can hold little more. A
   line that would never arrive gets that same refusal if it takes over six hours to find out.

@@ -189,7 +189,7 @@
     <path d='M0 -68 V-34' stroke='#5d4630' stroke-width='3'/>
     <g transform='translate(0 -34)'><use href='#handle'/><g transform='translate(-17 39) rotate(0) scale(1)'><use href='#bread'/></g><g transform='translate(19 39) rotate(0) scale(0.9)'><use href='#dates'/></g><g transform='translate(3 33) rotate(0) scale(1.15)'><use href='#jar'/></g><use href='#wicker'/></g>
   </g>
-  <path d='M0.0 54.0 A54 54 0 0 0 1.9 54.0' fill='none' stroke='#d9232e' stroke-width='4' marker-end='url(#arrowhead)'/><path d='M0.0 54.0 A54 54 0 0 1 -1.9 54.0' fill='none' stroke='#d9232e' stroke-width='4' marker-end='url(#arrowhead)'/>
+  <path d='M0.0 54.0 A54 54 0 0 0 0.9 54.0' fill='none' stroke='#d9232e' stroke-width='4' marker-end='url(#arrowhead)'/><path d='M0.0 54.0 A54 54 0 0 1 -0.9 54.0' fill='none' stroke='#d9232e' stroke-width='4' marker-end='url(#arrowhead)'/>
   <circle r='68' fill='none' stroke='#1d2c47' stroke-width='2.5'/>
   <text y='87' text-anchor='middle' font-size='17' font-weight='bold'
     fill='#1d2c47'>2°</text>
@@ -226,7 +226,7 @@
     <path d='M0 -68 V-34' stroke='#5d4630' stroke-width='3'/>
     <g transform='translate(0 -34)'><use href='#handle'/><g transform='translate(-17 39) rotate(0) scale(1)'><use href='#bread'/></g><g transform='translate(19 39) rotate(0) scale(0.9)'><use href='#dates'/></g><g transform='translate(3 33) rotate(0) scale(1.15)'><use href='#jar'/></g><use href='#wicker'/></g>
   </g>
-  <path d='M0.0 54.0 A54 54 0 0 0 1.9 54.0' fill='none' stroke='#d9232e' stroke-width='4' marker-end='url(#arrowhead)'/><path d='M0.0 54.0 A54 54 0 0 1 -1.9 54.0' fill='none' stroke='#d9232e' stroke-width='4' marker-end='url(#arrowhead)'/>
+  <path d='M0.0 54.0 A54 54 0 0 0 0.9 54.0' fill='none' stroke='#d9232e' stroke-width='4' marker-end='url(#arrowhead)'/><path d='M0.0 54.0 A54 54 0 0 1 -0.9 54.0' fill='none' stroke='#d9232e' stroke-width='4' marker-end='url(#arrowhead)'/>
   <circle r='68' fill='none' stroke='#1d2c47' stroke-width='2.5'/>
   <text y='87' text-anchor='middle' font-size='17' font-weight='bold'
     fill='#1d2c47'>2°</text>
@@ -263,7 +263,7 @@
     <path d='M0 -68 V-34' stroke='#5d4630' stroke-width='3'/>
     <g transform='translate(0 -34)'><use href='#handle'/><g transform='translate(-17 39) rotate(0) scale(1)'><use href='#bread'/></g><g transform='translate(19 39) rotate(0) scale(0.9)'><use href='#dates'/></g><g transform='translate(3 33) rotate(0) scale(1.15)'><use href='#jar'/></g><use href='#wicker'/></g>
   </g>
-  <path d='M0.0 54.0 A54 54 0 0 0 2.8 53.9' fill='none' stroke='#d9232e' stroke-width='4' marker-end='url(#arrowhead)'/><path d='M0.0 54.0 A54 54 0 0 1 -2.8 53.9' fill='none' stroke='#d9232e' stroke-width='4' marker-end='url(#arrowhead)'/>
+  <path d='M0.0 54.0 A54 54 0 0 0 1.9 54.0' fill='none' stroke='#d9232e' stroke-width='4' marker-end='url(#arrowhead)'/><path d='M0.0 54.0 A54 54 0 0 1 -1.9 54.0' fill='none' stroke='#d9232e' stroke-width='4' marker-end='url(#arrowhead)'/>
   <circle r='68' fill='none' stroke='#1d2c47' stroke-width='2.5'/>
   <text y='87' text-anchor='middle' font-size='17' font-weight='bold'
     fill='#1d2c47'>3°</text>
@@ -300,7 +300,7 @@
     <path d='M0 -68 V-34' stroke='#5d4630' stroke-width='3'/>
     <g transform='translate(0 -34)'><use href='#handle'/><g transform='translate(-17 39) rotate(0) scale(1)'><use href='#bread'/></g><g transform='translate(19 39) rotate(0) scale(0.9)'><use href='#dates'/></g><g transform='translate(3 33) rotate(0) scale(1.15)'><use href='#jar'/></g><use href='#wicker'/></g>
   </g>
-  <path d='M0.0 54.0 A54 54 0 0 0 3.8 53.9' fill='none' stroke='#d9232e' stroke-width='4' marker-end='url(#arrowhead)'/><path d='M0.0 54.0 A54 54 0 0 1 -3.8 53.9' fill='none' stroke='#d9232e' stroke-width='4' marker-end='url(#arrowhead)'/>
+  <path d='M0.0 54.0 A54 54 0 0 0 1.9 54.0' fill='none' stroke='#d9232e' stroke-width='4' marker-end='url(#arrowhead)'/><path d='M0.0 54.0 A54 54 0 0 1 -1.9 54.0' fill='none' stroke='#d9232e' stroke-width='4' marker-end='url(#arrowhead)'/>
   <circle r='68' fill='none' stroke='#1d2c47' stroke-width='2.5'/>
   <text y='87' text-anchor='middle' font-size='17' font-weight='bold'
     fill='#1d2c47'>4°</text>
@@ -337,7 +337,7 @@
     <path d='M0 -68 V-34' stroke='#5d4630' stroke-width='3'/>
     <g transform='translate(0 -34)'><use href='#handle'/><g transform='translate(-17 39) rotate(0) scale(1)'><use href='#bread'/></g><g transform='translate(19 39) rotate(0) scale(0.9)'><use href='#dates'/></g><g transform='translate(3 33) rotate(0) scale(1.15)'><use href='#jar'/></g><use href='#wicker'/></g>
   </g>
-  <path d='M0.0 54.0 A54 54 0 0 0 3.8 53.9' fill='none' stroke='#d9232e' stroke-width='4' marker-end='url(#arrowhead)'/><path d='M0.0 54.0 A54 54 0 0 1 -3.8 53.9' fill='none' stroke='#d9232e' stroke-width='4' marker-end='url(#arrowhead)'/>
+  <path d='M0.0 54.0 A54 54 0 0 0 1.9 54.0' fill='none' stroke='#d9232e' stroke-width='4' marker-end='url(#arrowhead)'/><path d='M0.0 54.0 A54 54 0 0 1 -1.9 54.0' fill='none' stroke='#d9232e' stroke-width='4' marker-end='url(#arrowhead)'/>
   <circle r='68' fill='none' stroke='#1d2c47' stroke-width='2.5'/>
   <text y='87' text-anchor='middle' font-size='17' font-weight='bold'
     fill='#1d2c47'>4°</text>
@@ -374,7 +374,7 @@
     <path d='M0 -68 V-34' stroke='#5d4630' stroke-width='3'/>
     <g transform='translate(0 -34)'><use href='#handle'/><g transform='translate(-17 39) rotate(0) scale(1)'><use href='#bread'/></g><g transform='translate(19 39) rotate(0) scale(0.9)'><use href='#dates'/></g><g transform='translate(3 33) rotate(0) scale(1.15)'><use href='#jar'/></g><use href='#wicker'/></g>
   </g>
-  <path d='M0.0 54.0 A54 54 0 0 0 5.6 53.7' fill='none' stroke='#d9232e' stroke-width='4' marker-end='url(#arrowhead)'/><path d='M0.0 54.0 A54 54 0 0 1 -5.6 53.7' fill='none' stroke='#d9232e' stroke-width='4' marker-end='url(#arrowhead)'/>
+  <path d='M0.0 54.0 A54 54 0 0 0 2.8 53.9' fill='none' stroke='#d9232e' stroke-width='4' marker-end='url(#arrowhead)'/><path d='M0.0 54.0 A54 54 0 0 1 -2.8 53.9' fill='none' stroke='#d9232e' stroke-width='4' marker-end='url(#arrowhead)'/>
   <circle r='68' fill='none' stroke='#1d2c47' stroke-width='2.5'/>
   <text y='87' text-anchor='middle' font-size='17' font-weight='bold'
     fill='#1d2c47'>6°</text>
@@ -411,7 +411,7 @@
     <path d='M0 -68 V-34' stroke='#5d4630' stroke-width='3'/>
     <g transform='translate(0 -34)'><use href='#handle'/><g transform='translate(-17 39) rotate(0) scale(1)'><use href='#bread'/></g><g transform='translate(19 39) rotate(0) scale(0.9)'><use href='#dates'/></g><g transform='translate(3 33) rotate(0) scale(1.15)'><use href='#jar'/></g><use href='#wicker'/></g>
   </g>
-  <path d='M0.0 54.0 A54 54 0 0 0 11.2 52.8' fill='none' stroke='#d9232e' stroke-width='4' marker-end='url(#arrowhead)'/><path d='M0.0 54.0 A54 54 0 0 1 -11.2 52.8' fill='none' stroke='#d9232e' stroke-width='4' marker-end='url(#arrowhead)'/>
+  <path d='M0.0 54.0 A54 54 0 0 0 5.6 53.7' fill='none' stroke='#d9232e' stroke-width='4' marker-end='url(#arrowhead)'/><path d='M0.0 54.0 A54 54 0 0 1 -5.6 53.7' fill='none' stroke='#d9232e' stroke-width='4' marker-end='url(#arrowhead)'/>
   <circle r='68' fill='none' stroke='#1d2c47' stroke-width='2.5'/>
   <text y='87' text-anchor='middle' font-size='17' font-weight='bold'
     fill='#1d2c47'>12°</text>
@@ -448,7 +448,7 @@
     <path d='M0 -68 V-34' stroke='#5d4630' stroke-width='3'/>
     <g transform='translate(0 -34)'><use href='#handle'/><g transform='translate(-17 39) rotate(0) scale(1)'><use href='#bread'/></g><g transform='translate(19 39) rotate(0) scale(0.9)'><use href='#dates'/></g><g transform='translate(3 33) rotate(0) scale(1.15)'><use href='#jar'/></g><use href='#wicker'/></g>
   </g>
-  <path d='M0.0 54.0 A54 54 0 0 0 13.1 52.4' fill='none' stroke='#d9232e' stroke-width='4' marker-end='url(#arrowhead)'/><path d='M0.0 54.0 A54 54 0 0 1 -13.1 52.4' fill='none' stroke='#d9232e' stroke-width='4' marker-end='url(#arrowhead)'/>
+  <path d='M0.0 54.0 A54 54 0 0 0 6.6 53.6' fill='none' stroke='#d9232e' stroke-width='4' marker-end='url(#arrowhead)'/><path d='M0.0 54.0 A54 54 0 0 1 -6.6 53.6' fill='none' stroke='#d9232e' stroke-width='4' marker-end='url(#arrowhead)'/>
   <circle r='68' fill='none' stroke='#1d2c47' stroke-width='2.5'/>
   <text y='87' text-anchor='middle' font-size='17' font-weight='bold'
     fill='#1d2c47'>14°</text>
@@ -487,7 +487,7 @@
     <path d='M0 -68 V-34' stroke='#5d4630' stroke-width='3'/>
     <g transform='translate(0 -34)'><use href='#handle'/><g transform='translate(-17 39) rotate(0) scale(1)'><use href='#bread'/></g><g transform='translate(19 39) rotate(0) scale(0.9)'><use href='#dates'/></g><use href='#wicker'/></g>
   </g>
-  <path d='M0.0 54.0 A54 54 0 0 0 20.2 50.1' fill='none' stroke='#d9232e' stroke-width='4' marker-end='url(#arrowhead)'/><path d='M0.0 54.0 A54 54 0 0 1 -20.2 50.1' fill='none' stroke='#d9232e' stroke-width='4' marker-end='url(#arrowhead)'/>
+  <path d='M0.0 54.0 A54 54 0 0 0 11.2 52.8' fill='none' stroke='#d9232e' stroke-width='4' marker-end='url(#arrowhead)'/><path d='M0.0 54.0 A54 54 0 0 1 -11.2 52.8' fill='none' stroke='#d9232e' stroke-width='4' marker-end='url(#arrowhead)'/>
   <circle r='68' fill='none' stroke='#d9232e' stroke-width='2.5'/>
   <text y='87' text-anchor='middle' font-size='17' font-weight='bold'
     fill='#d9232e'>22°</text>
@@ -528,7 +528,7 @@
     <path d='M0 -68 V-34' stroke='#5d4630' stroke-width='3'/>
     <g transform='translate(0 -34)'><use href='#handle'/><g transform='translate(-17 39) rotate(0) scale(1)'><use href='#bread'/></g><g transform='translate(19 39) rotate(0) scale(0.9)'><use href='#dates'/></g><use href='#wicker'/></g>
   </g>
-  <path d='M0.0 54.0 A54 54 0 0 0 25.4 47.7' fill='none' stroke='#d9232e' stroke-width='4' marker-end='url(#arrowhead)'/><path d='M0.0 54.0 A54 54 0 0 1 -25.4 47.7' fill='none' stroke='#d9232e' stroke-width='4' marker-end='url(#arrowhead)'/>
+  <path d='M0.0 54.0 A54 54 0 0 0 16.7 51.4' fill='none' stroke='#d9232e' stroke-width='4' marker-end='url(#arrowhead)'/><path d='M0.0 54.0 A54 54 0 0 1 -16.7 51.4' fill='none' stroke='#d9232e' stroke-width='4' marker-end='url(#arrowhead)'/>
   <circle r='68' fill='none' stroke='#1d2c47' stroke-width='2.5'/>
   <text y='87' text-anchor='middle' font-size='17' font-weight='bold'
     fill='#1d2c47'>28°</text>
@@ -565,7 +565,7 @@
     <path d='M0 -68 V-34' stroke='#5d4630' stroke-width='3'/>
     <g transform='translate(0 -34)'><use href='#handle'/><g transform='translate(-17 39) rotate(0) scale(1)'><use href='#bread'/></g><g transform='translate(19 39) rotate(0) scale(0.9)'><use href='#dates'/></g><use href='#wicker'/></g>
   </g>
-  <path d='M0.0 54.0 A54 54 0 0 0 1.9 54.0' fill='none' stroke='#d9232e' stroke-width='4' marker-end='url(#arrowhead)'/><path d='M0.0 54.0 A54 54 0 0 1 -1.9 54.0' fill='none' stroke='#d9232e' stroke-width='4' marker-end='url(#arrowhead)'/>
+  <path d='M0.0 54.0 A54 54 0 0 0 0.9 54.0' fill='none' stroke='#d9232e' stroke-width='4' marker-end='url(#arrowhead)'/><path d='M0.0 54.0 A54 54 0 0 1 -0.9 54.0' fill='none' stroke='#d9232e' stroke-width='4' marker-end='url(#arrowhead)'/>
   <circle r='68' fill='none' stroke='#1d2c47' stroke-width='2.5'/>
   <text y='87' text-anchor='middle' font-size='17' font-weight='bold'
     fill='#1d2c47'>2°</text>

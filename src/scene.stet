@@ -115,8 +115,10 @@ fn close_up(bar: Bar) -> Html {
     ""
   }
 
+  // An arrow's head adds 10° to its shaft. A narrow swing is drawn wider, so that the heads fit.
+  shaft = max(swing - 10, swing.ceil_div(2))
   arrows: Html = if swing > 0 {
-    "{red_arrow(arc(0, swing))}{red_arrow(arc(0, -swing))}"
+    "{red_arrow(arc(0, shaft))}{red_arrow(arc(0, -shaft))}"
   } else {
     ""
   }
