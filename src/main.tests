@@ -70,6 +70,15 @@ test "it plays an example in place of a line" with scenarios {
   })
 }
 
+test "the card has the title of what was played" with scenarios {
+  with_tool(() => {
+    for (arguments, title) in [("^", "Your Ascent"), ("-e safe", "A Safe Ascent")] {
+      expect run_command(arguments).exit_code == 0
+      expect read_file_bytes("ascent/card.svg") is some(card) and card.contains(">{title}</text>")
+    }
+  })
+}
+
 test "it saves in the folder that's named, or says why it can't" with scenarios {
   with_tool(() => {
     expect run_command("^ --out a/b").exit_code == 0

@@ -1,4 +1,4 @@
-// These tests measure the picture from its SVG, to see that one part doesn't hide another.
+// These tests measure the picture from its SVG, to see where a reader would find each part.
 import ./ascent { Ascent, Step }
 import ./basket { full_basket, parse_basket }
 import ./notation { parse_line }
@@ -95,20 +95,21 @@ test "a swing of 66° at 28 cubits doesn't hide the basket behind the close-up" 
   expect not picture.baskets[0].touches(close_up)
 }
 
-fn measure_moment(
+// A bar that shows this moment.
+fn bar_at(
   mark: Mark,
   rope: Rope,
-  take spilled: List<Item>,
+  take spilled: List<Item> = [],
   kept: Basket = full_basket,
-) -> Picture {
+) -> Bar {
   shown = Step { mark, tick: 0, before: rope, after: rope }
-  measure(Bar { steps: [shown], spilled, kept, shown })
+  Bar { steps: [shown], spilled, kept, shown }
 }
 
 test "at any height and swing, the basket is clear of the close-up and the novice's arrows" {
   (mark, cubits) = (each(Mark.all), each(0..=40))
   for swing in 0..=75 {
-    picture = measure_moment(mark, Rope { height: cubits, swing }, [])
+    picture = measure(bar_at(mark, Rope { height: cubits, swing }))
     ([on_rope, _], [close_up]) = (picture.baskets, picture.circles) else panic("nothing spills")
     expect not on_rope.touches(close_up)
     for arrow in picture.arrows {
@@ -137,7 +138,7 @@ test "each item falls in plain view, on an arrow from the basket to the ground" 
   )
   cubits = each((if spilled.size == 1 { 3 } else { 30 })..=40)
   for swing in 21..=75 {
-    picture = measure_moment(:heave, Rope { height: cubits, swing }, spilled)
+    picture = measure(bar_at(:heave, Rope { height: cubits, swing }, spilled))
     (on_rope, badges) = (picture.baskets[0], picture.circles[..spilled.size])
     for at, badge in badges {
       expect not badge.touches(on_rope) and badge.y + badge.radius < 276.0
@@ -174,9 +175,9 @@ test "the arrows leave the green just when the swing spills the item, and never 
   swing = each(1..=75)
   rope = Rope { height: 35, swing: swing * each(1, -1) }
   picture = if swing > limit {
-    measure_moment(:haul, rope, [item], parse_basket("nothing"))
+    measure(bar_at(:haul, rope, [item], parse_basket("nothing")))
   } else {
-    measure_moment(:haul, rope, [], parse_basket(item.name))
+    measure(bar_at(:haul, rope, [], parse_basket(item.name)))
   }
 
   expect picture.green_ends.map(end => picture.dial(end).round()) == [F64(limit), F64(limit)]
@@ -184,4 +185,36 @@ test "the arrows leave the green just when the swing spills the item, and never 
   for arrow in picture.arrows.last_items(2) {
     expect (picture.dial(arrow.head) + 10.0).round() >= F64(swing)
   }
+}
+
+test "the basket is drawn higher with each cubit, from the ground to the hermit's feet" {
+  rims = List.filled_by(41, at => measure(bar_at(:haul, Rope { height: at })).baskets[0].y)
+  for at in 1..=40 { expect 4.0 <= (rims[at - 1] - rims[at]).round() <= 5.0 }
+  expect 260.0 < rims[0] < 276.0 and 76.0 < rims[40] < 87.0
+}
+
+test "the close-up has the true tilt, and so has the rope unless it's out of room" {
+  cubits = each(0..=40)
+  for swing in 0..=75 {
+    picture = measure(bar_at(:haul, Rope { height: cubits, swing }))
+    [on_rope, enlarged] = picture.baskets else panic("there are two")
+    expect picture.dial(enlarged).round() == F64(swing)
+    aside = 224.0 - on_rope.x
+    tilt = aside.atan2(on_rope.y - 46.0).to_degrees().round()
+    expect tilt == F64(swing) or tilt < F64(swing) and aside.round() == 40.0
+  }
+}
+
+test "the novice has the pose of the mark, and the caption tells of arrival only at the top" {
+  (mark, pose) = each(
+    (Mark.haul, "#hauling"),
+    (:heave, "#heaving"),
+    (:hold, "#holding"),
+    (:half_hold, "#holding"),
+    (:slip, "#slipping"),
+  )
+  cubits = each(0..=40)
+  svg = draw(bar_at(mark, Rope { height: cubits }), full_basket).xml()
+  expect svg.contains(pose)
+  expect svg.contains("within his reach") == (cubits == 40)
 }
