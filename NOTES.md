@@ -8,6 +8,10 @@
   a way to leave the beat. So a hold comes in two lengths.
 - **Does a near disaster spill anything?** Here it does. The jar goes, and the rest is saved at the
   last moment, so that the example shows a spill and the pull to blame.
+- **Should every cubit have its own note?** The rope climbs a scale of 22 notes over 41 heights, so
+  two hauls in a row can share one. A note for each cubit would need semitones, or six octaves.
+- **Should a very long line that never arrives be told so?** If that takes over six hours of playing
+  to find out, as with 32,401 holds, it's refused as too long instead.
 
 ## Rules that must always hold
 1. The card and the sound agree: each mark, knock and spill is on the same beat in both.
@@ -30,15 +34,14 @@
   it to the top. That last pull can still spill something.
 - A wider swing knocks harder, and carries the knocks further from ear to ear. The jar rings a fifth
   higher in the second half of a swing.
-- A spill is heard on the pull to blame, and lands a beat later.
+- A spill begins with that item's own sound, on the pull to blame, and lands a beat later.
 - In a closing bar, the bread, dates and jar that arrived knock once each on beats 1, 2 and 3, and
   the hermit hums an amen on beat 4.
 - A panel's close-up has the basket's true tilt. On the rope, a wide swing is drawn narrower to fit.
 - The close-up's green spans the limit of the item that spills there, or else of the next to go. The
   arrows' tips leave it only in a spill.
 - Marks that are left over at the top aren't played or drawn, and the report counts them.
-- An ascent of more than six hours is refused, since a WAV file can hold little more. A
-  line that would never arrive gets that same refusal if it takes over six hours to find out.
+- An ascent of more than six hours is refused, since a WAV file can hold little more.
 - In `--basket`, `water` also means the jar, and naming an item twice is refused.
 - Giving an option twice is refused.
 - A run that fails or is stopped leaves the old card and sound as they were, unless that happens in

@@ -17,7 +17,8 @@ Build it with `stet release -o out/lunch`. Then:
 Each run prints what happened, and saves `card.svg` and `sound.wav` in the folder `ascent`, or the
 one that `--out` names, replacing any that are there. `--basket` takes any of `bread`, `dates` and
 `jar`, or `nothing`, and packs all three by default. The exit code is 0 even if lunch spills, 2 for
-a mistake in the command, and 1 if the files can't be saved.
+a mistake in the command, and 1 if the files can't be saved. If they're saved but the report can't
+be printed, it's 101, or 141 for a closed pipe.
 
 The cards for [the safe ascent](examples/safe.svg) and
 [the near disaster](examples/near-disaster.svg) are in examples/.
@@ -82,9 +83,10 @@ Proved, for every line that the program accepts:
 - The note chosen for the rope never falls with height, and is higher two cubits up.
 
 The proofs stop at the score and at the choice of timbre. None is about the SVG or the WAV's
-samples. They also take some definitions from the code: the items' limits and patterns, how hard a
-pull tugs, and when in each swing it matches. The compiler checks that the ascent, the score and
-both files are made without a clock, the machine's random numbers or any other outside input.
+samples. They also take some definitions from the code: which sign is which mark, whether a basket
+has an item, the items' limits and patterns, how wide a swing is, how hard a pull tugs, and when in
+each swing it matches. The compiler checks that the ascent, the score and both files are made
+without a clock, the machine's random numbers or any other outside input.
 
 Only tested:
 - Those definitions, against plain models of the spills and the knocks.
@@ -93,8 +95,10 @@ Only tested:
   then checks that the full basket's sound is the sum of those, but for the odd rounded-off peak.
 - That the card has each dot and cross on the right item's line, rings the pull to blame, and shows
   the right items aboard, falling and on the ground. The report leads to the same pull.
+- That the basket is drawn at its height and tilt, that neither it nor a falling item is hidden, and
+  that the red arrows leave the green only in a spill.
 - What's really heard: the note of a haul, a heave and a slip at every height, which item knocks or
-  lands, how hard, and in which ear.
+  lands, how hard, and in which ear. No item is heard in another's knock or spill.
 - Reading the basket and the rest of the command line.
 - That syncopating can save the jar, that a line gives the same files each time, and that the hermit
   is grateful for each of the eight baskets that can arrive.
