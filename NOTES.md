@@ -1,17 +1,7 @@
 # Notes
 
 ## Open questions about the spec
-- **What if the line ends before the basket is up?** The spec doesn't say. The line is played again
-  from its start, as a groove is, until the basket arrives. A line that would never get there is
-  refused.
-- **Is a half hold a fifth mark?** The spec names four, and also asks for syncopation, which needs
-  a way to leave the beat. So a hold comes in two lengths.
-- **Does a near disaster spill anything?** Here it does. The jar goes, and the rest is saved at the
-  last moment, so that the example shows a spill and the pull to blame.
-- **Should every cubit have its own note?** The rope climbs a scale of 22 notes over 41 heights, so
-  two hauls in a row can share one. A note for each cubit would need semitones, or six octaves.
-- **Should a very long line that never arrives be told so?** If that takes over six hours of playing
-  to find out, as with 32,401 holds, it's refused as too long instead.
+None.
 
 ## Rules that must always hold
 1. The card and the sound agree: each mark, knock and spill is on the same beat in both.
@@ -22,9 +12,16 @@
    syncopating can save it.
 6. The higher the basket, the higher the rope's note and the quicker the swing.
 7. The hermit gives thanks for whatever arrives, even an empty basket, and blames nobody.
+8. A rescue keeps all my played marks, in order, and everything aboard when it's allowed to begin
+   arrives.
+9. No rescue could do that with fewer half holds.
+10. The "As played" line, given back with the same basket and no `--rescue`, makes the very same
+    sound, and a card with the same marks, knocks and spills.
 
 ## Other rules
 - The tempo is 90 beats a minute. The sound is 16-bit stereo at 48 kHz.
+- The rope climbs a scale of 22 notes over 41 heights, so neighboring cubits may share one.
+- The near disaster loses the jar, and saves the rest at the last moment.
 - A swing keeps the pace that it began with, so a new pace comes up to a swing late.
 - A pull against the swing that's stronger than the swing starts it the other way.
 - Holding doesn't calm the swing, and it never grows past 75°.
@@ -41,7 +38,14 @@
 - The close-up's green spans the limit of the item that spills there, or else of the next to go. The
   arrows' tips leave it only in a spill.
 - Marks that are left over at the top aren't played or drawn, and the report counts them.
-- An ascent of more than six hours is refused, since a WAV file can hold little more.
+- An ascent of more than six hours is refused, since a WAV file can hold little more. A line that
+  takes that long to show that it never arrives is refused as too long.
+- An ascent, rescued or not, is within six hours if its last mark begins within them.
+- If nothing is aboard when a rescue may begin, or the mark that reaches `--from` also reaches the
+  top, the rescue adds nothing.
+- An added half hold belongs to the panel in which it's played, even if the mark that it comes
+  before is in the next.
+- Half holds that I wrote are my own marks. A rescue counts them as marks, and draws them as usual.
 - In `--basket`, `water` also means the jar, and naming an item twice is refused.
 - Giving an option twice is refused.
 - A run that fails or is stopped leaves the old card and sound as they were, unless that happens in
