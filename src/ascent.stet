@@ -174,8 +174,7 @@ pub fn climb(line: Line) -> List<Step> {
     mark = line[index]
     step = Step { mark, tick, before: rope, after: rope.after_mark(mark) }
     steps.push(step)
-    rope = step.after.after_tick()
-    if mark.ticks == 2 { rope = rope.after_tick() }
+    rope = rope.after_playing(mark)
     tick += mark.ticks
   }
 

@@ -119,3 +119,9 @@ pub fn Rope.after_tick(self) -> Rope {
     Rope { ..self, pace: pace_at(@height), phase: 0 }
   }
 }
+
+// Returns the rope as the mark ends, and the next one begins.
+pub fn Rope.after_playing(self, mark: Mark) -> Rope {
+  rope = @after_mark(mark).after_tick()
+  if mark.ticks == 2 { rope.after_tick() } else { rope }
+}
