@@ -56,6 +56,24 @@ pull on the beat tugs the same way, and so does every pull off it, so trade one 
 Each panel of the card is a bar of four beats. Beneath it are your marks, the swing after each, and
 a dot for every knock. A spill puts a red ring around the pull to blame.
 
+## Rescuing a groove
+
+    out/lunch '/ / ^ .' --rescue             # one half hold, in the last bar, saves everything
+    out/lunch '^' --rescue --from 30         # five, with the groove left alone up to 30 cubits
+    out/lunch --example near-disaster --rescue
+
+`--rescue` takes your marks as they'd be played to the top, repeats written out, and puts the fewest
+half holds before them that bring everything packed to the hermit. Among equally few, it puts the
+first as late as it can, then the second, and so on.
+
+With `--from CUBITS`, from 0 to 39, nothing is added until after the mark that first takes the
+basket that high. What has spilled by then stays spilled, and the rest is saved. The default, 0,
+allows every place.
+
+The report says where in your line each half hold goes, and has an "As played" line that you can
+copy and go on composing with. The card and the sound are those of the rescued ascent. A rescue that
+would take the ascent over six hours is refused, with exit code 2.
+
 ## What's proved, and what's tested
 
 Proved, for every line:

@@ -6,9 +6,13 @@ import ./card
 import ./examples { Example }
 import ./notation { parse_line }
 import ./pair
+import ./rescue { Cubits, Rescue }
 import ./score
 import ./sound
 import ./words
+
+// `reject_repeats` lets a Bool be given twice, so this counts its uses.
+type Flag = List<Bool> where it.size <= 1, "was given twice"
 
 // Hauls lunch up to a hermit on his pillar, and saves the ascent as music and as a safety card.
 data Options {
@@ -16,18 +20,27 @@ data Options {
   basket: Text = "bread,dates,jar",  // what to send up, or "nothing"
   example: Example?,  // play a piece that comes with the program
   out: cli.File?,  // the folder to save in (ascent by default)
-} where (marks is none) != (example is none), "give either a line of marks or an --example"
+  rescue: Flag,  // add the fewest half holds that bring everything to the hermit
+  from: Cubits?,  // with --rescue, add nothing until the basket has been this high
+}
+  where (marks is none) != (example is none), "give either a line of marks or an --example",
+    rescue.size > 0 or from is none, "--from only works with --rescue"
 
 Options is cli.Cli {
   marks as "MARKS",
   basket as "-b --basket ITEMS",
   example as "-e --example",
-  out as "-o --out FOLDER"
+  out as "-o --out FOLDER",
+  from as "--from CUBITS"
 }
 
 fn plan(options: Options) -> Ascent {
   marks = options.example?.marks else options.marks else panic("Options has one or the other")
   Ascent(parse_line(marks), parse_basket(options.basket))
+}
+
+fn rescue_if_asked(options: Options, written: Ascent) -> Rescue? {
+  if options.rescue.size > 0 { Rescue(written, options.from else 0) } else { none }
 }
 
 fn save(ascent: Ascent, title: Str, folder: Path) {
@@ -41,11 +54,13 @@ fn save(ascent: Ascent, title: Str, folder: Path) {
 
 fn main() -> u8 {
   options = cli.read<Options>("lunch", reject_repeats: true) catch e { return cli.report(e) }
-  ascent = plan(options) catch e { return io.report(2, "lunch: {e}") }
+  written = plan(options) catch e { return io.report(2, "lunch: {e}") }
+  rescued = rescue_if_asked(options, written) catch e { return io.report(2, "lunch: {e}") }
+  ascent = rescued?.played else written
   folder: Path = options.out?.path() else "ascent"
   title = options.example?.title else "Your Ascent"
   save(ascent, title, folder) catch e { return io.report(1, "lunch: {e}") }
-  Console.print(words.report(ascent))
+  Console.print(words.report(ascent, rescued))
   Console.print("Saved card.svg and sound.wav in {folder}.")
   0
 }
