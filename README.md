@@ -71,8 +71,9 @@ basket that high. What has spilled by then stays spilled, and the rest is saved.
 allows every place.
 
 The report says where in your line each half hold goes, and has an "As played" line that you can
-copy and go on composing with. The card and the sound are those of the rescued ascent. A rescue that
-would take the ascent over six hours is refused, with exit code 2.
+copy and go on composing with. The card and the sound are those of the rescued ascent, and on the
+card each added half hold is in a green square. A rescue that would take the ascent over six hours
+is refused, with exit code 2.
 
 ## What's proved, and what's tested
 

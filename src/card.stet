@@ -4,7 +4,7 @@ import ./ascent { Ascent }
 import ./bar { Bar }
 import ./basket { Basket, Item }
 import ./closing
-import ./drawing { art, faint, icon, ink, red }
+import ./drawing { art, faint, green, icon, ink, red }
 import ./notation { Mark }
 import ./scene
 import ./score { Cue, pulses_per_bar }
@@ -16,13 +16,21 @@ const gap = 20
 const panel_width = scene.width
 const staff_y = scene.height + 54
 const panel_height = staff_y + staff.height
-const panels_y = 268
+const key_end_y = 268
+const rescue_key_height = 30
 const card_width = 2 * margin + columns * panel_width + (columns - 1) * gap
 
-pub fn draw(ascent: Ascent, cues: [Cue], title: Str) -> Text uses nothing {
+// `added` has the tick of each half hold that a rescue added.
+pub fn draw(ascent: Ascent, cues: [Cue], title: Str, added: Set<Int> = Set()) -> Text uses nothing {
+  var keys: List<Html> = [key(ascent.packed)], panels_y = key_end_y
+  if not added.is_empty() {
+    keys.push(rescue_key())
+    panels_y += rescue_key_height
+  }
+
   var panels = List<Html>(), aboard = ascent.packed
   for bar in cues.chunks_by(cue => cue.pulse / pulses_per_bar) {
-    panels.push(panel(panels.size, bar, ascent.packed, aboard))
+    panels.push(panel(panels.size, panels_y, bar, ascent.packed, aboard, added))
     for cue in bar {
       if cue.event is :spill(item) { aboard = aboard.without(item) }
     }
@@ -37,7 +45,7 @@ pub fn draw(ascent: Ascent, cues: [Cue], title: Str) -> Text uses nothing {
     {art}
     <rect width='{card_width}' height='{height}' fill='#f4f0e6'/>
     {heading(title)}
-    {key(ascent.packed)}
+    {keys}
     {panels}
     <text x='{card_width / 2}' y='{height - 24}' text-anchor='middle' font-size='15' fill='{faint}'>Each
       panel is one bar of four beats. Please do not remove this card from the pillar.</text>
@@ -96,6 +104,18 @@ fn key(packed: Basket) -> Html {
     """
 }
 
+fn rescue_key() -> Html {
+  (x, y) = (margin + 12, key_end_y)
+  """
+    {staff.added_box(x, y)}
+    <text x='{x}' y='{y}' text-anchor='middle' font-family='DejaVu Sans Mono, Menlo, monospace'
+      font-size='25' font-weight='bold' fill='{green}'>{Mark.half_hold.sign}</text>
+    <text x='{x + 21}' y='{y + 5}' font-size='17'>A half hold in a
+      <tspan fill='{green}' font-weight='bold'>green square</tspan> was added by the rescue, for the safety of
+      his lunch. All other marks are your own.</text>
+    """
+}
+
 fn key_entry(index: Int, picture: Html, name: Str, note: Str) -> Html {
   """
     <g transform='translate({margin + 22 + 180 * index} 160)'>
@@ -106,7 +126,14 @@ fn key_entry(index: Int, picture: Html, name: Str, note: Str) -> Html {
     """
 }
 
-fn panel(index: Int, cues: [Cue], packed: Basket, aboard: Basket) -> Html {
+fn panel(
+  index: Int,
+  panels_y: Int,
+  cues: [Cue],
+  packed: Basket,
+  aboard: Basket,
+  added: Set<Int>,
+) -> Html {
   x = margin + index % columns * (panel_width + gap)
   y = panels_y + index / columns * (panel_height + gap)
   has_spill = cues.any(cue => cue.event is :spill(_))
@@ -125,7 +152,7 @@ fn panel(index: Int, cues: [Cue], packed: Basket, aboard: Basket) -> Html {
     <g class='panel' transform='translate({x} {y})'>
       <rect width='{width}' height='{panel_height}' fill='#fff'/>
       {picture}
-      <g transform='translate(0 {staff_y})'>{staff.draw(cues, aboard)}</g>
+      <g transform='translate(0 {staff_y})'>{staff.draw(cues, aboard, added)}</g>
       <rect width='{width}' height='{panel_height}' rx='3' fill='none' stroke='{edge}'
         stroke-width='{if has_spill { 5 } else { 2 }}'/>
       <path d='M0 0 h44 v26 a10 10 0 0 1 -10 10 h-34Z' fill='{edge}'/>

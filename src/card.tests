@@ -1,5 +1,6 @@
 import ./basket { full_basket, list_items }
 import ./notation { Line, parse_line }
+import ./rescue { Cubits, Rescue }
 import ./score { Event }
 import ./words
 
@@ -217,4 +218,58 @@ test "a long card's panels run four to a row within the page, and just a spill's
     expect panel.starts_with(" transform='translate({40 + at % 4 * 360} {268 + at / 4 * 502})'")
     expect panel.contains("rx='3' fill='none' stroke='{red}'") == panel.contains("class='blame'")
   }
+}
+
+fn expect_rescue_on_card(rescued: Rescue) {
+  cues = score.cues(rescued.played)
+  card = draw(rescued.played, cues, "Test", rescued.added_ticks())
+
+  // An added half hold is green, with a square around it, and no other mark is.
+  signs = find_all(card, "mark", "fill")
+  var squares = List<(Int, Text)>()
+  for at, step in rescued.played.steps {
+    is_added = rescued.origins[at].is_added
+    expect signs[at].1 == if is_added { green } else { ink }
+    if is_added {
+      squares.push((step.tick / 8 + 1, "{46 + step.tick % 8 * 36 - 11}"))
+    }
+  }
+
+  expect find_all(card, "added", "x").filter(square => square.0 > 0) == squares
+  top = card.cut_text("class='panel'").0
+  expect top.contains("added by the rescue") == not squares.is_empty()
+
+  // The line as played has the same marks, knocks and spills.
+  again = Ascent(rescued.played.line, rescued.played.packed)
+  plain = draw(again, score.cues(again), "Test")
+  expect (card == plain) == squares.is_empty()
+  expect find_all(card, "mark", "x") == find_all(plain, "mark", "x")
+  for item in Item.all {
+    for class in ["knock {item.name}", "spill {item.name}"] {
+      expect find_all(card, class, "cx") == find_all(plain, class, "cx")
+    }
+  }
+}
+
+test "just the added half holds stand out, and the key explains them if there are any" (
+  line: Line,
+  packed: Basket,
+  from: Cubits,
+) {
+  expect_rescue_on_card(Rescue(Ascent(line, packed) catch _ { return }, from))
+}
+
+test "added half holds stand out beside written ones, each other and the pull to blame" {
+  (marks, from) = each(("^,,", 0), ("^^..", 0), ("^", 32))
+  rescued = Rescue(Ascent(parse_line(marks), full_basket), from)
+  expect rescued.added_count() > 0
+  expect_rescue_on_card(rescued)
+}
+
+test "the panels make room for the rescue's line in the key" {
+  rescued = Rescue(Ascent(parse_line("//^."), full_basket))
+  card = draw(rescued.played, score.cues(rescued.played), "Test", rescued.added_ticks())
+  parts = card.split_text("class='panel'").list()
+  expect parts[0].contains("viewBox='0 0 1500 {298 + 3 * 502 + 40}'")
+  expect parts[1].starts_with(" transform='translate(40 298)'")
 }

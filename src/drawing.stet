@@ -5,6 +5,7 @@ import ./basket { Basket, Item }
 pub const ink = "#1d2c47"
 pub const faint = "#66738a"
 pub const red = "#d9232e"
+pub const green = "#17753a"
 
 pub const art: Html = embed "art.svg"
 

@@ -43,13 +43,13 @@ fn rescue_if_asked(options: Options, written: Ascent) -> Rescue? {
   if options.rescue.size > 0 { Rescue(written, options.from else 0) } else { none }
 }
 
-fn save(ascent: Ascent, title: Str, folder: Path) {
+fn save(ascent: Ascent, title: Str, added: Set<Int>, folder: Path) {
   // Both files are made from the one score of this ascent.
-  claim before card.draw(drawn, shown, _) { drawn == ascent and shown == score.cues(ascent) }
+  claim before card.draw(drawn, shown, _, _) { drawn == ascent and shown == score.cues(ascent) }
   claim before sound.write(heard, _) { heard == score.cues(ascent) }
 
   cues = score.cues(ascent)
-  pair.save(folder, card.draw(ascent, cues, title), add => sound.write(cues, add))
+  pair.save(folder, card.draw(ascent, cues, title, added), add => sound.write(cues, add))
 }
 
 fn main() -> u8 {
@@ -59,7 +59,8 @@ fn main() -> u8 {
   ascent = rescued?.played else written
   folder: Path = options.out?.path() else "ascent"
   title = options.example?.title else "Your Ascent"
-  save(ascent, title, folder) catch e { return io.report(1, "lunch: {e}") }
+  added = rescued?.added_ticks() else Set()
+  save(ascent, title, added, folder) catch e { return io.report(1, "lunch: {e}") }
   Console.print(words.report(ascent, rescued))
   Console.print("Saved card.svg and sound.wav in {folder}.")
   0

@@ -357,3 +357,15 @@ test "the line as played gives the same sound and table without a rescue" with s
     expect read_file_bytes("again/sound.wav") == read_file_bytes("rescued/sound.wav")
   })
 }
+
+test "the saved card shows a rescue, unless it added nothing" with scenarios {
+  with_tool(() => {
+    expect run_command("^ -b jar --rescue").exit_code == 0
+    expect read_file_bytes("ascent/card.svg") is some(card) and card.contains("class='added'")
+    expect run_command("^ -b nothing --rescue").exit_code == 0
+    expect run_command("^ -b nothing -o plain").exit_code == 0
+    for name in ["card.svg", "sound.wav"] {
+      expect read_file_bytes("ascent/{name}") == read_file_bytes("plain/{name}")
+    }
+  })
+}

@@ -76,3 +76,13 @@ fn follow(advice: [Advice], written: Ascent, start: Int) -> List<Origin> {
 }
 
 pub fn Rescue.added_count(self) -> Int { @played.steps.size - @written.steps.size }
+
+// When each added half hold is played.
+pub fn Rescue.added_ticks(self) -> Set<Int> {
+  var ticks = Set<Int>()
+  for at, origin in @origins {
+    if origin.is_added { ticks.add(@played.steps[at].tick) }
+  }
+
+  ticks
+}

@@ -3,7 +3,8 @@
 import markup
 import ./ascent { Step }
 import ./basket { Basket, Item }
-import ./drawing { color, faint, icon, ink, red }
+import ./drawing { color, faint, green, icon, ink, red }
+import ./notation { Mark }
 import ./score { Cue, Event, pulses_per_bar, pulses_per_beat }
 
 pub const height = 128
@@ -13,8 +14,9 @@ fn x_of(pulse: Int) -> Int { 46 + 9 * (pulse % pulses_per_bar) }
 
 fn y_of(item: Item) -> Int { 74 + 19 * Int(item) }
 
-// `aboard` is what's in the basket as the bar begins.
-pub fn draw(cues: [Cue], aboard: Basket) -> Html {
+// `aboard` is what's in the basket as the bar begins. `added` has the tick of each half hold that a
+// rescue added.
+pub fn draw(cues: [Cue], aboard: Basket, added: Set<Int>) -> Html {
   var parts = List<Html>()
   for pulse in 0..pulses_per_bar by pulses_per_beat {
     parts.push("<path d='M{x_of(pulse)} 64 V121' stroke='#c5ccd8'/>")
@@ -27,12 +29,13 @@ pub fn draw(cues: [Cue], aboard: Basket) -> Html {
     parts.push("<path d='M36 {y_of(item)} H{end}' stroke='{color(item)}' opacity='0.45'/>")
   }
 
-  for cue in cues { parts.push(symbol(cue.event, x_of(cue.pulse))) }
+  for cue in cues { parts.push(symbol(cue.event, x_of(cue.pulse), added)) }
   "<g text-anchor='middle'>{parts}</g>"
 }
 
-fn symbol(event: Event, x: Int) -> Html {
+fn symbol(event: Event, x: Int, added: Set<Int>) -> Html {
   match event {
+    :mark(step) if added.has(step.tick) => "{added_box(x, marks_y)}{sign_of(step.mark, x, green)}"
     :mark(step) => mark_symbol(step, x)
     :knock(knock) => {
       item = knock.item
@@ -44,12 +47,25 @@ fn symbol(event: Event, x: Int) -> Html {
   }
 }
 
+fn sign_of(mark: Mark, x: Int, fill: Str) -> Html {
+  """
+    <text class='mark' x='{x}' y='{marks_y}' font-family='DejaVu Sans Mono, Menlo, monospace'
+      font-size='25' font-weight='bold' fill='{fill}'>{mark.sign}</text>
+    """
+}
+
+// Goes behind an added half hold's sign, whose baseline is at `y`. It has corners, so that even
+// without color it can't be taken for the ring of blame.
+pub fn added_box(x: Int, y: Int) -> Html {
+  """
+    <rect class='added' x='{x - 11}' y='{y - 12}' width='22' height='22' fill='#dcf2df'
+      stroke='{green}' stroke-width='2.5'/>
+    """
+}
+
 // The swing's width is red where this mark widened it.
 fn mark_symbol(step: Step, x: Int) -> Html {
-  sign: Html = """
-    <text class='mark' x='{x}' y='{marks_y}' font-family='DejaVu Sans Mono, Menlo, monospace'
-      font-size='25' font-weight='bold' fill='{ink}'>{step.mark.sign}</text>
-    """
+  sign = sign_of(step.mark, x, ink)
   if step.mark is :hold | :half_hold { return sign }
   width = step.after.width()
   fill = if width > step.before.width() { red } else { faint }
