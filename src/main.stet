@@ -11,20 +11,17 @@ import ./score
 import ./sound
 import ./words
 
-// `reject_repeats` lets a Bool be given twice, so this counts its uses.
-type Flag = List<Bool> where it.size <= 1, "was given twice"
-
 // Hauls lunch up to a hermit on his pillar, and saves the ascent as music and as a safety card.
 data Options {
   marks: Text?,  // a line of marks: / haul, ^ heave, . hold, v slip, and a comma for a half hold
   basket: Text = "bread,dates,jar",  // what to send up, or "nothing"
   example: Example?,  // play a piece that comes with the program
   out: cli.File?,  // the folder to save in (ascent by default)
-  rescue: Flag,  // add the fewest half holds that bring everything to the hermit
+  rescue: Bool,  // add the fewest half holds that bring everything to the hermit
   from: Cubits?,  // with --rescue, add nothing until the basket has been this high
 }
   where (marks is none) != (example is none), "give either a line of marks or an --example",
-    rescue.size > 0 or from is none, "--from only works with --rescue"
+    rescue or from is none, "--from only works with --rescue"
 
 Options is cli.Cli {
   marks as "MARKS",
@@ -34,13 +31,24 @@ Options is cli.Cli {
   from as "--from CUBITS"
 }
 
+fn read_options() -> Options {
+  options = cli.read<Options>("lunch", reject_repeats: true)
+
+  // `reject_repeats` covers only the options that take a value.
+  if Env.args().count(argument => argument == "--rescue") > 1 {
+    fail cli.invalid("lunch", "--rescue was given twice")
+  }
+
+  options
+}
+
 fn plan(options: Options) -> Ascent {
   marks = options.example?.marks else options.marks else panic("Options has one or the other")
   Ascent(parse_line(marks), parse_basket(options.basket))
 }
 
 fn rescue_if_asked(options: Options, written: Ascent) -> Rescue? {
-  if options.rescue.size > 0 { Rescue(written, options.from else 0) } else { none }
+  if options.rescue { Rescue(written, options.from else 0) } else { none }
 }
 
 fn save(ascent: Ascent, title: Str, added: Set<Int>, folder: Path) {
@@ -53,7 +61,7 @@ fn save(ascent: Ascent, title: Str, added: Set<Int>, folder: Path) {
 }
 
 fn main() -> u8 {
-  options = cli.read<Options>("lunch", reject_repeats: true) catch e { return cli.report(e) }
+  options = read_options() catch e { return cli.report(e) }
   written = plan(options) catch e { return io.report(2, "lunch: {e}") }
   rescued = rescue_if_asked(options, written) catch e { return io.report(2, "lunch: {e}") }
   ascent = rescued?.played else written

@@ -334,8 +334,8 @@ test "a mistake in asking for a rescue is explained, and nothing is saved" with 
       ("//^. --rescue --from -1", "--from"),
       ("//^. --rescue --from 2.5", "--from"),
       ("//^. --rescue --from", "--from"),
-      ("//^. --rescue --rescue", "was given twice"),
-      ("//^. --rescue --from 3 --from 3", "was given twice"),
+      ("//^. --rescue --rescue", "--rescue was given twice"),
+      ("//^. --rescue --from 3 --from 3", "--from was given twice"),
       ("/v --rescue", "would never reach the hermit"),
     ] {
       refused = run_command(arguments)

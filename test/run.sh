@@ -3,7 +3,7 @@
 set -eu
 
 "$PROGRAM" --help | grep -q 'half hold'
-"$PROGRAM" --help | grep -q '^ *--rescue'
+"$PROGRAM" --help | grep -q '^ *--rescue .* hermit$'
 "$PROGRAM" --help | grep -q '^ *--from CUBITS'
 "$PROGRAM" '/ / ^ .' --basket bread,jar | grep -q 'Packed: bread and jar'
 
