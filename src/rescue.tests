@@ -70,6 +70,34 @@ fn latest_way(written: Ascent, aboard: [Item], chosen: [Int], first: Int, count:
   none
 }
 
+// A second model, for rescues with too many ways to try. It climbs from the ground, and keeps the
+// best way to each rope. It tries waits of up to three of the slowest swings.
+fn best_way(written: Ascent, aboard: [Item], first: Int) -> List<Int>? {
+  var ways = Map.of_pairs([(Rope {}, List<Int>())])
+  for place, step in written.steps {
+    var next = Map<Rope, List<Int>>()
+    for rope, way in ways {
+      var waiting = rope, longer = copy way
+      for _ in 0..=if place < first { 0 } else { 24 } {
+        after = waiting.after_playing(step.mark)
+        is_beaten = next.get(after) is some(known) and rank(known) <= rank(longer)
+        if not is_beaten and aboard.all(item => after.width() <= item.limit) {
+          next[after] = longer
+        }
+
+        waiting = waiting.after_playing(:half_hold)
+        longer.push(place)
+      }
+    }
+
+    ways = next
+  }
+
+  ways.values().min_by(way => rank(way))
+}
+
+fn rank(places: [Int]) -> (Int, List<Int>) { (places.size, places.map(place => -place)) }
+
 fn expect_rescue_of_model(written: Ascent, from: Cubits, max_tries: Int) {
   reached = written.steps.find_where(step => step.after.height >= from) else panic("it arrives")
   first = if from == 0 { 0 } else { reached + 1 }
@@ -77,11 +105,11 @@ fn expect_rescue_of_model(written: Ascent, from: Cubits, max_tries: Int) {
     .filter(item => written.steps[..first].all(step => step.after.width() <= item.limit))
   rescued = Rescue(written, from)
   places = rescued.places()
-  expect places.all(place => place >= first)
+  expect places.all(place => place >= first) and places == best_way(written, aboard, first)
   expect rescued.played == with_half_holds(written, places)
   expect rescued.played.arrived().items() == aboard
 
-  // The ways multiply with each half hold, so the model goes only as far as it can afford to.
+  // The ways multiply with each half hold, so the first model goes only as far as it can afford to.
   var tries = 1
   for count in 0..=places.size {
     if tries > max_tries { break }
@@ -103,4 +131,17 @@ test "so are rescues that need several half holds" {
   (marks, from) = each(("^", 0), ("^", 30), ("^/", 0), ("^^,", 20), ("^^v", 31), ("^.", 28))
   packed = parse_basket(each("jar", "dates", "bread"))
   expect_rescue_of_model(Ascent(parse_line(marks), packed), from, 50_000)
+}
+
+test "a line that keeps crossing between two paces, or lingers near the top, is rescued too" {
+  (heaves, groove) = (each(4, 9, 14, 16), each("^vv", "^,v,v"))
+  marks = "^".repeat(heaves) + groove.repeat(20) + "^".repeat(20)
+  expect_rescue_of_model(Ascent(parse_line(marks), full_basket), 0, 1)
+}
+
+test "a rescued ascent may last six hours, and no longer" {
+  set_time_limit(120s)
+  (climb, wait) = ("^".repeat(15), ".".repeat(32_378))
+  expect rescue("{climb}^{wait}^^^^", 30).played.steps.last()?.tick == 64_799
+  expect rescue("{climb}^{wait}.^^^^", 30) fails TooLong {}
 }

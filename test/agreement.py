@@ -116,6 +116,15 @@ assert check(["v, ^^./^ v^"]) == ITEMS
 assert check(["/,"]) == []
 assert check(["^v ,."]) == []  # This one has 35 panels.
 
+# A rescue depends on the basket, so it's checked by way of its line as played.
+rescued = Piece(["^", "--rescue", "--from", "32"])
+as_played = "^^^^ ^^^^ ^^^^ ^^^^ ^,^^^"
+assert check([as_played]) == ["jar"]
+again = Piece([as_played])
+assert rescued.stereo == again.stereo
+for kind in ["mark", "thanks", *(f"{what} {item}" for what in ["knock", "spill"] for item in ITEMS)]:
+    assert rescued.drawn(kind) == again.drawn(kind)
+
 # Each of these gains more than it slips. Set LINES_TO_TRY to search further.
 chance = random.Random(5)
 for _ in range(int(os.environ.get("LINES_TO_TRY", 4))):

@@ -25,6 +25,14 @@ test "$code" = 2
 grep -q 'six hours' err
 test ! -e long
 
+# The line with the most marks is searched in seconds. It has no time to spare for a rescue.
+code=0
+longest="^^^^^^^^^^^^^^^$(yes , | head -n 64761 | tr -d '\n')^^^^^"
+timeout 30 "$PROGRAM" "$longest" --rescue --out long 2> err || code=$?
+test "$code" = 2
+grep -q 'rescued ascent would take over six hours' err
+test ! -e long
+
 # Links to an earlier ascent's files don't leave its card beside a new sound.
 mkdir linked
 mv second linked/kept
