@@ -83,7 +83,7 @@ Proved, for every line:
 - A readable line is accepted if, and only if, it brings the basket up within six hours. One that's
   refused as never arriving really never would. Deciding that always ends, and never crashes.
 
-Proved, for every line that the program accepts:
+Proved, for every line that the program accepts (with `--rescue`, that's the line as played):
 - The marks are played in order, from a still basket on the ground, each beginning as the last one
   ends, until the first that reaches the top. Nothing else changes the height or the swing's width,
   and what's packed has no say.
@@ -100,6 +100,16 @@ Proved, for every line that the program accepts:
 - When a cue is given a sound, no timbre is asked for but its own: that mark's at the height that it
   reached, or that item's knock or spill. Only a hold gets none.
 - The note chosen for the rope never falls with height, and is higher two cubits up.
+
+Proved, for every rescue that the search finishes:
+- It keeps all your played marks, in order, and adds only half holds, and only where `--from`
+  allows. All that's aboard when it may begin arrives. Whatever spilled earlier is still blamed on
+  the same mark.
+- No rescue could do that with fewer half holds. Where another with as few first differs from it,
+  it's the other that adds a half hold.
+- The marks that it plays, taken as a line with the same basket, make the very same ascent, and so
+  the same score. Printing them as the "As played" line is only tested.
+- It's refused as too long only if every rescue would take the ascent over six hours.
 
 The proofs stop at the score and at the choice of timbre. None is about the SVG or the WAV's
 samples. They also take some definitions from the code: which sign is which mark, whether a basket
@@ -123,6 +133,10 @@ Only tested:
   is grateful for each of the eight baskets that can arrive.
 - That a failure or a second run never leaves a card beside another ascent's sound, and that the old
   pair is kept until the new one is whole.
+- That the search for a rescue finishes, and takes seconds at most on the longest line. Its answers
+  are also compared with two plain models'.
+- What the report says of a rescue, that just the added half holds are in green squares, that the
+  key explains them only if there are any, and that adding nothing leaves both files as they'd be.
 - The longest ascent, by slow/longest.py, which `stet test` doesn't run.
 
 Indexes and arithmetic that the compiler doesn't prove safe are checked at run time.

@@ -88,7 +88,7 @@ spec fn is_doomed(rope: Rope) -> Bool {
 
 // How high the first `count` marks take the basket, if the line repeats forever on an endless
 // pillar.
-spec fn height_after(line: Line, count: Int) -> Int {
+pub spec fn height_after(line: Line, count: Int) -> Int {
   claim result >= 0
 
   if count <= 0 {
@@ -99,7 +99,7 @@ spec fn height_after(line: Line, count: Int) -> Int {
 }
 
 // How many ticks those marks take.
-spec fn ticks_after(line: Line, count: Int) -> Int {
+pub spec fn ticks_after(line: Line, count: Int) -> Int {
   if count <= 0 {
     0
   } else {
@@ -108,7 +108,7 @@ spec fn ticks_after(line: Line, count: Int) -> Int {
 }
 
 // Six hours at 90 beats a minute.
-spec fn is_within_six_hours(tick: Int) -> Bool { tick < 2 * 90 * 60 * 6 }
+pub spec fn is_within_six_hours(tick: Int) -> Bool { tick < 2 * 90 * 60 * 6 }
 
 // The line is played again from its start as often as it takes. What's in the basket has no say.
 pub fn climb(line: Line) -> List<Step> {

@@ -1,3 +1,4 @@
+import ./ascent { ClimbError }
 import ./basket { Basket, Item, full_basket, parse_basket }
 import ./notation { Line, parse_line }
 
