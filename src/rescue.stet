@@ -110,9 +110,6 @@ fn follow(advice: [Advice], written: Ascent, start: Int) -> List<Origin> {
 
   var origins = List<Origin>(), rope = Rope {}
   for index, step in written.steps {
-    invariant marks_done(origins) == index and rope == rope_after(written, origins)
-    invariant is_in_order(written, origins) and follows(advice, written, start, origins)
-
     while index >= start and advice[index].should_wait(rope) {
       invariant marks_done(origins) == index and rope == rope_after(written, origins)
       invariant is_in_order(written, origins) and follows(advice, written, start, origins)

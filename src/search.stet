@@ -87,7 +87,6 @@ pub fn advise(steps: [Step], limit: Int) -> List<Advice> {
   var costs: Costs = List.filled(state_count, Cost(0))
   var advice = List.filled(steps.size, Advice { waits: BitSet(), costs: proof_only(costs) })
   for at, step in reverse steps {
-    invariant advice.size == steps.size
     invariant every rope: Rope { costs[state_of(rope)] == fewest(advice, at, rope) }
     invariant every done in at..steps.size {
       every rope: Rope {
@@ -113,8 +112,6 @@ fn costs_of_playing(step: Step, limit: Int, later: Costs) -> Costs {
       result[state_of(rope)]
         == if after.width() <= limit { later[state_of(after)] } else { hopeless }
     }
-  } by {
-    is_numbered_once(rope)
   }
 
   List.filled_by(state_count, state => {
@@ -136,8 +133,6 @@ fn wait_where_cheaper(edit costs: Costs, height: Height) -> BitSet {
       costs[state_of(rope)] == min(playing, waiting)
         and result.has(state_of(rope)) == (waiting < playing)
     }
-  } by {
-    is_numbered_once(rope)
   }
 
   var waits = BitSet(), is_settled = false
@@ -149,7 +144,6 @@ fn wait_where_cheaper(edit costs: Costs, height: Height) -> BitSet {
 
     is_settled = true
     for state in reverse 0..state_count {
-      invariant is_lowered_by_waits(old costs, costs, waits, height)
       invariant if is_settled {
         every done in state..state_count { costs[done] <= 1 + costs[after_waiting(done, height)] }
       }

@@ -163,7 +163,6 @@ proof fn is_never_hopeless(advice: [Advice], written: Ascent, limit: Int, at: In
   prove search.is_best_for(advice, at, rope, written.steps[at].mark, limit)
 
   if ticks_until_safe(rope) > 0 {
-    prove ticks_until_safe(rope.after_tick()) == ticks_until_safe(rope) - 1
     is_never_hopeless(advice, written, limit, at, rope.after_tick())
   } else if at + 1 < written.steps.size {
     is_never_hopeless(advice, written, limit, at + 1, rope.after_playing(written.steps[at].mark))
@@ -208,7 +207,6 @@ proof fn forecast_stays_level(
     forecast_after_step(advice, written, limit, origins, count - 1)
   } else {
     begins_as_written(written, origins, start, count)
-    prove if count > 0 { written.steps[count - 1].after.width() <= limit }
   }
 }
 
@@ -251,7 +249,6 @@ proof fn rescues_stay_within(
   require is_rescue(written, from, played, origins), is_limit(written, from, limit)
   claim stays_within(written, origins, limit)
 
-  prove every step in played.steps { step.after.width() <= limit }
   prove every count in 1..=origins.size {
     rope_after(written, origins[..count]).width() <= limit
   } by {
@@ -306,7 +303,6 @@ proof fn climbs_as_written(written: Ascent, origins: [Origin], played: Ascent, a
   if at > 0 {
     climbs_as_written(written, origins, played, at - 1)
     prove played.steps[at - 1].mark == mark_of(written, origins[at - 1])
-    prove played.steps[at - 1].after.height == written.steps[origins[at].index].before.height < 40
   }
 }
 
@@ -316,8 +312,6 @@ proof fn plays_to_the_end(written: Ascent, origins: [Origin], played: Ascent) {
   claim keeps_the_marks(written, played, origins)
 
   climbs_as_written(written, origins, played, origins.size - 1)
-  prove every at in 0..origins.size { played.steps[at].mark == mark_of(written, origins[at]) }
-  prove played.steps[origins.size - 1].after.height == 40
 }
 
 // Each half hold puts off all that follows by a tick.
@@ -356,7 +350,6 @@ proof fn fewer_arrive_sooner(
 
   line_is_delayed(written, origins, line, line.size - 1)
   ascent_is_delayed(written, other, rival, other.size - 1)
-  prove line[(line.size - 1) % line.size] == written.steps[written.steps.size - 1].mark
 }
 
 proof fn no_rival_does_better(

@@ -1,8 +1,6 @@
 // Why the search's tables of numbered states say the right thing about ropes.
 part of search
 
-proof fn is_numbered_once(rope: Rope) { claim rope_in(state_of(rope), rope.height) == rope }
-
 // A cost is that of playing at once, or else a lower one that waiting really achieves.
 spec fn is_lowered_by_waits(playing: Costs, costs: Costs, waits: BitSet, height: Height) -> Bool {
   every state in 0..state_count {
