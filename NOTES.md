@@ -46,6 +46,7 @@ None.
 - An added half hold belongs to the panel in which it's played, even if the mark that it comes
   before is in the next.
 - Half holds that I wrote are my own marks. A rescue counts them as marks, and draws them as usual.
+- The report's counts of unplayed marks and added half holds have commas, as in "4,954 half holds".
 - In `--basket`, `water` also means the jar, and naming an item twice is refused.
 - Giving an option twice is refused.
 - A run that fails or is stopped leaves the old card and sound as they were, unless that happens in

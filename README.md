@@ -120,8 +120,9 @@ without a clock, the machine's random numbers or any other outside input.
 Only tested:
 - Those definitions, against plain models of the spills and the knocks.
 - That the card and the sound follow the score, and so agree. test/agreement.py reads real cards for
-  ten lines, and listens in the real sound for each mark, knock and spill, an item at a time. It
-  then checks that the full basket's sound is the sum of those, but for the odd rounded-off peak.
+  eleven lines, and listens in the real sound for each mark, knock and spill, an item at a time. It
+  then checks that the full basket's sound is the sum of those, but for the odd rounded-off peak. One
+  is a rescue's line as played, which has to give the rescue's own sound, marks, knocks and spills.
 - That the card has each dot and cross on the right item's line, rings the pull to blame, and shows
   the right items aboard, falling and on the ground. The report leads to the same pull.
 - That the basket is drawn at its height and tilt, that neither it nor a falling item is hidden, and
