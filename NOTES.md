@@ -1,7 +1,12 @@
 # Notes
 
 ## Open questions about the spec
-None.
+Should a wait fold even where its bars knock on different beats? You asked for every wait to fold,
+but from 10 to 19 cubits a swing takes three beats, so each bar's knocks differ from the last one's.
+Try `^^^^ ^^.. .... .... ....`. One panel with "×3" would show knocks that aren't heard, and leave
+out ones that are, against rule 1. So for now, waiting bars fold only where they knock alike. A wait
+at those heights keeps its panels unless the basket is empty, and at any height a wait's first bar
+may stand alone while the swing changes pace. To fold those too, rule 1 would have to give way.
 
 ## Rules that must always hold
 1. The card and the sound agree: each mark, knock and spill is on the same beat in both.
@@ -17,6 +22,8 @@ None.
 9. No rescue could do that with fewer half holds.
 10. The "As played" line, given back with the same basket and no `--rescue`, makes the very same
     sound, and a card with the same marks, knocks and spills.
+11. Folding a wait never changes the sound.
+12. The card and the report have the same folds, and count every bar of the ascent exactly once.
 
 ## Other rules
 - The tempo is 90 beats a minute. The sound is 16-bit stereo at 48 kHz.
@@ -46,7 +53,11 @@ None.
 - An added half hold belongs to the panel in which it's played, even if the mark that it comes
   before is in the next.
 - Half holds that I wrote are my own marks. A rescue counts them as marks, and draws them as usual.
-- The report's counts of unplayed marks and added half holds have commas, as in "4,954 half holds".
+- Counts of unplayed marks, added half holds and folded bars have commas, as in "4,954 half holds"
+  and "×1,000". The numbers of panels, marks and rounds don't.
+- Waiting bars knock alike if the same items knock at the same moments in each. So what's in the
+  basket can change where a wait folds.
+- The hermit's panel fills the rest of its row, with its caption and staff beneath him.
 - In `--basket`, `water` also means the jar, and naming an item twice is refused.
 - Giving an option twice is refused.
 - A run that fails or is stopped leaves the old card and sound as they were, unless that happens in
