@@ -139,11 +139,12 @@ fn panel(
   has_spill = cues.any(cue => cue.event is :spill(_))
   edge = if has_spill { red } else { ink }
 
-  // The closing panel fills the rest of its row.
+  // The closing panel fills the rest of its row, with its caption and staff in the middle.
   is_closing = cues.any(cue => cue.event is :thanks)
   width = if is_closing { card_width - margin - x } else { panel_width }
+  inset = (width - panel_width) / 2
   picture = if is_closing {
-    closing.draw(aboard, width)
+    closing.draw(aboard, width, inset)
   } else {
     scene.draw(Bar(cues, aboard), packed)
   }
@@ -152,7 +153,7 @@ fn panel(
     <g class='panel' transform='translate({x} {y})'>
       <rect width='{width}' height='{panel_height}' fill='#fff'/>
       {picture}
-      <g transform='translate(0 {staff_y})'>{staff.draw(cues, aboard, added)}</g>
+      <g transform='translate({inset} {staff_y})'>{staff.draw(cues, aboard, added)}</g>
       <rect width='{width}' height='{panel_height}' rx='3' fill='none' stroke='{edge}'
         stroke-width='{if has_spill { 5 } else { 2 }}'/>
       <path d='M0 0 h44 v26 a10 10 0 0 1 -10 10 h-34Z' fill='{edge}'/>

@@ -78,7 +78,8 @@ fn panels_of(ascent: Ascent) -> List<Panel> {
   cues = score.cues(ascent)
   var panels = List<Panel>()
   for bar, text in draw(ascent, cues, "Test").split_text("class='panel'").list()[1..] {
-    (picture, some(notation)) = text.cut_text("translate(0 {staff_y})") else panic("no notation")
+    (picture, some(notation)) =
+      text.cut_text(" {staff_y})'><g text-anchor") else panic("no notation")
     aboard = ascent.packed.items()
       .filter(item => not (ascent.blame(item) is some(at) and ascent.steps[at].tick < 8 * bar))
     panels.push(Panel {
@@ -207,6 +208,20 @@ test "the key shows what was packed, and the hermit's words are about what arriv
   speech = all_between(last, "<text y='", "</text>").map(sentence => sentence.cut('>').1 else "")
   expect speech.join(" ") == words.thanks(ascent.arrived())
   expect last.contains(">Arrived: {list_items(ascent.arrived().items())}.<")
+}
+
+test "however wide the hermit's panel is, its caption and staff are beneath him" {
+  (bars, width) = each((7, 340), (6, 700), (5, 1060), (8, 1420))
+  ascent = Ascent(parse_line("/v/v".repeat(bars - 5) + "^".repeat(20)), full_basket)
+  parts = draw(ascent, score.cues(ascent), "Test").split_text("class='panel'").list()
+  (last, middle) = (parts[bars + 1], width / 2)
+  expect last.contains("<rect width='{width}'") and last.contains("translate({middle} 0)")
+
+  // Each is as far from him as in a panel of the usual width, where he stands at 170.
+  expect last.contains("<text x='{middle - 170 + 14}' y='325'")
+  expect last.contains("<text x='{middle - 170 + 14}' y='344'")
+  expect last.contains("translate({middle - 170} 354)")
+  expect parts[1..bars + 1].all(panel => panel.contains("translate(0 354)"))
 }
 
 test "a long card's panels run four to a row within the page, and just a spill's has a red edge" {
