@@ -1,13 +1,15 @@
-// Lays out the safety card: a key, a numbered panel for each bar, and one for the hermit's thanks.
+// Lays out the safety card: a key, a numbered panel for each bar or folded wait, and one for the
+// hermit's thanks.
 import markup
 import ./ascent { Ascent }
 import ./bar { Bar }
 import ./basket { Basket, Item }
 import ./closing
 import ./drawing { art, faint, green, icon, ink, red }
+import ./fold
 import ./notation { Mark }
 import ./scene
-import ./score { Cue, pulses_per_bar }
+import ./score { Cue }
 import ./staff
 
 const columns = 4
@@ -17,7 +19,7 @@ const panel_width = scene.width
 const staff_y = scene.height + 54
 const panel_height = staff_y + staff.height
 const key_end_y = 268
-const rescue_key_height = 30
+const key_line_height = 30
 const card_width = 2 * margin + columns * panel_width + (columns - 1) * gap
 
 // `added` has the tick of each half hold that a rescue added.
@@ -25,18 +27,26 @@ pub fn draw(ascent: Ascent, cues: [Cue], title: Str, added: Set<Int> = Set()) ->
   var keys: List<Html> = [key(ascent.packed)], panels_y = key_end_y
   if not added.is_empty() {
     keys.push(rescue_key())
-    panels_y += rescue_key_height
+    panels_y += key_line_height
+  }
+
+  layout = fold.into_panels(cues)
+  has_fold = layout.any(bars => bars.is_folded())
+  if has_fold {
+    keys.push(fold_key(panels_y))
+    panels_y += key_line_height
   }
 
   var panels = List<Html>(), aboard = ascent.packed
-  for bar in cues.chunks_by(cue => cue.pulse / pulses_per_bar) {
-    panels.push(panel(panels.size, panels_y, bar, ascent.packed, aboard, added))
-    for cue in bar {
+  for index, bars in layout {
+    panels.push(panel(index, panels_y, bars, ascent.packed, aboard, added))
+    for cue in bars.cues {
       if cue.event is :spill(item) { aboard = aboard.without(item) }
     }
   }
 
   height = panels_y + panels.size.ceil_div(columns) * (panel_height + gap) + 40
+  or_folded = if has_fold { ", or several alike if it has a count" } else { "" }
   card: Html = """
     <svg xmlns='http://www.w3.org/2000/svg' width='{card_width}' height='{height}'
       viewBox='0 0 {card_width} {height}' fill='{ink}'
@@ -48,7 +58,7 @@ pub fn draw(ascent: Ascent, cues: [Cue], title: Str, added: Set<Int> = Set()) ->
     {keys}
     {panels}
     <text x='{card_width / 2}' y='{height - 24}' text-anchor='middle' font-size='15' fill='{faint}'>Each
-      panel is one bar of four beats. Please do not remove this card from the pillar.</text>
+      panel is one bar of four beats{or_folded}. Please do not remove this card from the pillar.</text>
     </svg>
 
     """
@@ -116,6 +126,14 @@ fn rescue_key() -> Html {
     """
 }
 
+fn fold_key(y: Int) -> Html {
+  """
+    <text x='{margin + 12}' y='{y + 8}' text-anchor='middle' font-size='28' font-weight='bold'>×</text>
+    <text x='{margin + 33}' y='{y + 5}' font-size='17'>This sign and a count mark a long wait: play the
+      panel's bar that many times in all. The panel has the number of the first of those bars.</text>
+    """
+}
+
 fn key_entry(index: Int, picture: Html, name: Str, note: Str) -> Html {
   """
     <g transform='translate({margin + 22 + 180 * index} 160)'>
@@ -129,11 +147,12 @@ fn key_entry(index: Int, picture: Html, name: Str, note: Str) -> Html {
 fn panel(
   index: Int,
   panels_y: Int,
-  cues: [Cue],
+  bars: fold.Panel,
   packed: Basket,
   aboard: Basket,
   added: Set<Int>,
 ) -> Html {
+  (cues, number) = (bars.cues, bars.first + 1)
   x = margin + index % columns * (panel_width + gap)
   y = panels_y + index / columns * (panel_height + gap)
   has_spill = cues.any(cue => cue.event is :spill(_))
@@ -152,14 +171,23 @@ fn panel(
   """
     <g class='panel' transform='translate({x} {y})'>
       <rect width='{width}' height='{panel_height}' fill='#fff'/>
-      {picture}
+      {picture}{count_sign(bars)}
       <g transform='translate({inset} {staff_y})'>{staff.draw(cues, aboard, added)}</g>
       <rect width='{width}' height='{panel_height}' rx='3' fill='none' stroke='{edge}'
         stroke-width='{if has_spill { 5 } else { 2 }}'/>
       <path d='M0 0 h44 v26 a10 10 0 0 1 -10 10 h-34Z' fill='{edge}'/>
-      <text class='number' x='22' y='26' text-anchor='middle' font-size='{if index < 999 { 22 } else { 16 }}'
-        font-weight='bold' fill='#fff'>{index + 1}</text>
+      <text class='number' x='22' y='26' text-anchor='middle' font-size='{if number < 1000 { 22 } else { 16 }}'
+        font-weight='bold' fill='#fff'>{number}</text>
     </g>
 
+    """
+}
+
+// Goes beside the caption, which in a wait is short enough to leave room.
+fn count_sign(bars: fold.Panel) -> Html {
+  if not bars.is_folded() { return "" }
+  """
+    <text class='count' x='{panel_width - 14}' y='{scene.height + 38}' text-anchor='end' font-size='32'
+      font-weight='bold'>{bars.count_sign()}</text>
     """
 }

@@ -4,10 +4,30 @@ import ./rescue { Cubits, Rescue }
 import ./score { Event }
 import ./words
 
-// Returns the value of `attribute` in each element of this class, with the number of its panel.
+// Returns the text of the first element of this class.
+fn text_of(part: Str, class: Str) -> Str? {
+  element = try part.cut_text("class='{class}'").1
+  (try element.cut('>').1).cut('<').0
+}
+
+// Returns what comes before the panels, and then each panel as many times as it says to play it.
+// So each is at the index of its bar's number, which it has to show.
+fn unfolded(card: Str) -> List<Str> {
+  parts = card.split_text("class='panel'").list()
+  var bars: List<Str> = [parts[0]]
+  for part in parts[1..] {
+    expect text_of(part, "number") == "{bars.size}"
+    sign = text_of(part, "count") else "×1"
+    bars.grow_by(sign.trim_prefix("×").replace(",", "").to_int() else panic("no count"), part)
+  }
+
+  bars
+}
+
+// Returns the value of `attribute` in each element of this class, with the number of its bar.
 fn find_all(card: Str, class: Str, attribute: Str) -> List<(Int, Text)> {
   var found = List<(Int, Text)>()
-  for number, panel in card.split_text("class='panel'").list() {
+  for number, panel in unfolded(card) {
     for element in panel.split_text("class='{class}'").list()[1..] {
       (_, some(rest)) = element.cut_text(" {attribute}='") else panic("no {attribute}")
       found.push((number, rest.cut('\'').0))
@@ -23,8 +43,7 @@ fn places(cues: [Cue], is_wanted: fn(Event) -> Bool) -> List<(Int, Text)> {
     .map(cue => (cue.pulse / 32 + 1, "{46 + cue.pulse % 32 * 9}"))
 }
 
-test "every cue is drawn once, in its own panel and on its own pulse" (line: Line, packed: Basket) {
-  ascent = Ascent(line, packed) catch _ { return }
+fn expect_every_cue(ascent: Ascent) {
   cues = score.cues(ascent)
   card = draw(ascent, cues, "Test")
   expect find_all(card, "mark", "x") == places(cues, event => event is :mark(_))
@@ -35,6 +54,15 @@ test "every cue is drawn once, in its own panel and on its own pulse" (line: Lin
       == places(cues, event => event is :knock(knock) and knock.item == item)
     expect find_all(card, "spill {item.name}", "cx") == places(cues, event => event == :spill(item))
   }
+}
+
+test "every cue is drawn once, in its own panel and on its own pulse" (line: Line, packed: Basket) {
+  expect_every_cue(Ascent(line, packed) catch _ { return })
+}
+
+test "a wait at any height is drawn with every knock that's heard, and no other" {
+  marks = each("", ",", ".", "..") + "/".repeat(each(0..40)) + ".".repeat(16) + "^".repeat(20)
+  expect_every_cue(Ascent(parse_line(marks), full_basket))
 }
 
 test "steady hauling is ringed on the second beat of panels 9 and 10" {
@@ -77,7 +105,7 @@ data Panel { picture: Text, notation: Text, cues: List<Cue>, aboard: List<Item> 
 fn panels_of(ascent: Ascent) -> List<Panel> {
   cues = score.cues(ascent)
   var panels = List<Panel>()
-  for bar, text in draw(ascent, cues, "Test").split_text("class='panel'").list()[1..] {
+  for bar, text in unfolded(draw(ascent, cues, "Test"))[1..] {
     (picture, some(notation)) =
       text.cut_text(" {staff_y})'><g text-anchor") else panic("no notation")
     aboard = ascent.packed.items()
@@ -225,12 +253,15 @@ test "however wide the hermit's panel is, its caption and staff are beneath him"
 }
 
 test "a long card's panels run four to a row within the page, and just a spill's has a red edge" {
-  ascent = Ascent(parse_line("^" + ".".repeat(11)), full_basket)
+  // Both lines take 59 bars, and pull at the same moments. Only the second's waits can fold.
+  (wait, panels, top) = each(("...,,...,,...", 59, 268), ("...........", 45, 298))
+  ascent = Ascent(parse_line("^" + wait), full_basket)
   parts = draw(ascent, score.cues(ascent), "Test").split_text("class='panel'").list()
-  expect parts.size == 60 and parts[0].contains("viewBox='0 0 1500 {268 + 15 * 502 + 40}'")
+  expect parts.size == panels + 1
+  expect parts[0].contains("viewBox='0 0 1500 {top + panels.ceil_div(4) * 502 + 40}'")
   expect parts.count(panel => panel.contains("class='blame'")) == 2  // The jar and the dates.
   for at, panel in parts[1..] {
-    expect panel.starts_with(" transform='translate({40 + at % 4 * 360} {268 + at / 4 * 502})'")
+    expect panel.starts_with(" transform='translate({40 + at % 4 * 360} {top + at / 4 * 502})'")
     expect panel.contains("rx='3' fill='none' stroke='{red}'") == panel.contains("class='blame'")
   }
 }
@@ -287,4 +318,53 @@ test "the panels make room for the rescue's line in the key" {
   parts = card.split_text("class='panel'").list()
   expect parts[0].contains("viewBox='0 0 1500 {298 + 3 * 502 + 40}'")
   expect parts[1].starts_with(" transform='translate(40 298)'")
+}
+
+fn card_of(marks: Str) -> Text {
+  ascent = Ascent(parse_line(marks), full_basket)
+  draw(ascent, score.cues(ascent), "Test")
+}
+
+test "a folded panel is its first bar's with a count, and the panels keep their bars' numbers" {
+  parts = card_of("^... .... .... .... ^^^^ ^^^^ ^^^^ ^^^^ ^^^").split_text("class='panel'").list()
+  expect parts.filter_map(part => text_of(part, "number")).join(" ") == "1 2 5 6 7 8 9 10"
+  expect parts.filter_map(part => text_of(part, "count")) == ["×3"]
+
+  // A lone waiting bar in the same place differs only in its sign, and in how far down it is.
+  lone = card_of("^... .... ^^^^ ^^^^ ^^^^ ^^^^ ^^^").split_text("class='panel'").list()[2]
+  [sign] = all_between(parts[2], "<text class='count'", "</text>") else panic("one sign")
+  expect parts[2].replace("<text class='count'{sign}</text>", "").replace("400 298", "400 268")
+    == lone
+}
+
+test "the hermit's panel fills the row in which the folds leave it" {
+  parts = card_of(".".repeat(12) + "^".repeat(20)).split_text("class='panel'").list()
+  expect parts[7].starts_with(" transform='translate(760 800)'")
+  expect parts[7].contains("<rect width='700'") and text_of(parts[7], "number") == "9"
+}
+
+test "a count of 1,000 has a comma, and a panel's number that long is set smaller" {
+  (bars, sign, size) = each((998, "×998", 22), (999, "×999", 16), (1000, "×1,000", 16))
+  card = card_of("....".repeat(bars) + "^".repeat(20))
+  expect text_of(card, "count") == sign
+  expect find_all(card, "number", "font-size")[bars] == (bars + 1, "{size}")
+}
+
+test "just a card with a fold explains the sign, and no longer says that each panel is one bar" {
+  (marks, has_fold) = each(("^... .... ....", true), ("^... ....", false))
+  card = card_of(marks)
+  expect card.contains("×") == has_fold
+  expect card.cut_text("class='panel'").0.contains("This sign and a count") == has_fold
+  expect card.contains("is one bar of four beats.") == not has_fold
+  expect card.contains("is one bar of four beats, or several alike if it has a count.") == has_fold
+}
+
+test "the key has room to explain both a rescue and a fold" {
+  rescued = Rescue(Ascent(parse_line(".... ...." + "//^.".repeat(10)), full_basket))
+  expect_rescue_on_card(rescued)
+  card = draw(rescued.played, score.cues(rescued.played), "Test", rescued.added_ticks())
+  parts = card.split_text("class='panel'").list()
+  expect parts[0].contains("y='273' font-size='17'>A half hold")
+  expect parts[0].contains("y='303' font-size='17'>This sign and a count")
+  expect parts[1].starts_with(" transform='translate(40 328)'")
 }

@@ -27,13 +27,15 @@ class Piece:
             assert sound.getparams()[:3] == (2, 2, 48_000)
             self.stereo = array.array("h", sound.readframes(sound.getnframes()))
         self.samples = list(map(add, self.stereo[::2], self.stereo[1::2]))
-        self.card = xml.parse("piece/card.svg")
+        self.bars = []  # Each panel, as many times as it says to play it.
+        for panel in xml.parse("piece/card.svg").iterfind(".//*[@class='panel']"):
+            assert panel.findtext("*[@class='number']") == str(len(self.bars) + 1)
+            self.bars += [panel] * int(panel.findtext("*[@class='count']", "×1").removeprefix("×"))
 
     def drawn(self, kind):
         """Returns the frame at which each symbol of this class stands, and its text."""
         found = []
-        for number, panel in enumerate(self.card.iterfind(".//*[@class='panel']")):
-            assert panel.find("*[@class='number']").text == str(number + 1)
+        for number, panel in enumerate(self.bars):
             for symbol in panel.iterfind(f".//*[@class='{kind}']"):
                 placed = symbol[0] if len(symbol) else symbol
                 x = int(placed.get("x") or placed.get("cx"))
@@ -115,6 +117,9 @@ assert check(["^"]) == ITEMS
 assert check(["v, ^^./^ v^"]) == ITEMS
 assert check(["/,"]) == []
 assert check(["^v ,."]) == []  # This one has 35 panels.
+
+# This waits on the ground, at each pace, across a change of pace, and off the beat.
+check([".... .... ^... .... .... ^^^^ .... .... .... ^^^^ //.. .... .... ^^^^ ^,... .... .... ^^^^"])
 
 # A rescue depends on the basket, so it's checked by way of its line as played.
 rescued = Piece(["^", "--rescue", "--from", "32"])
