@@ -2,9 +2,11 @@
 import ./ascent { Ascent, Spill, ticks_per_bar }
 import ./bar { Bar }
 import ./basket { Basket, list_items }
+import ./fold
 import ./notation { Line, write_line }
 import ./rescue { Rescue }
 import ./rope { pace_at }
+import ./score
 
 // The hermit is told only what arrived, so he can't complain of what didn't.
 pub fn thanks(arrived: Basket) -> Str { thanks_for(arrived.bread, arrived.dates, arrived.jar) }
@@ -69,24 +71,31 @@ fn spill_sentence(spill: Spill, place: Str) -> Text {
     + "{step.after.width()}° is past {spill.item.limit}°. It's {place}."
 }
 
-// Every mark that was played, with a space between one panel's and the next's.
+// Every mark that was played, with a space between one bar's and the next's.
 fn as_played(ascent: Ascent) -> Text {
   bars = ascent.steps.chunks_by(step => step.bar())
   bars.map(bar => bar.map(step => "{step.mark.sign}").join("")).join(" ")
 }
 
-// Has a row for each panel of the card. If there's a rescue, `ascent` is the one that it played.
+// Has a row for each panel of the card but the hermit's. If there's a rescue, `ascent` is the one
+// that it played.
 pub fn report(ascent: Ascent, rescued: Rescue? = none) -> Text {
   written = rescued?.written else ascent
   var lines: List<Text> = ["Packed: {list_items(ascent.packed.items())}.", ""]
   lines.push("panel  marks            cubits  widest swing")
   spills = ascent.spills()
+  bars = ascent.steps.chunks_by(step => step.bar())
+  cues = score.cues(ascent)
+  panels = fold.into_panels(cues)
   var done = 0
-  for bar in ascent.steps.chunks_by(step => step.bar()) {
+  for panel in panels[..panels.size - 1] {
+    bar = bars[panel.first]
     last = bar[bar.size - 1]
     widest = bar.map(step => step.after.width()).max() else panic("every bar has a mark")
+    var marks = write_line(bar.map(step => step.mark))
+    if panel.is_folded() { marks += " {panel.count_sign()}" }
     lines.push(
-      "{"{last.bar() + 1}".pad_start(5)}  {write_line(bar.map(step => step.mark)).pad_end(15)}"
+      "{"{last.bar() + 1}".pad_start(5)}  {marks.pad_end(15)}"
         + "  {"{last.after.height}".pad_start(6)}  {"{widest}°".pad_start(3)}"
     )
     for spill in spills {
@@ -102,7 +111,7 @@ pub fn report(ascent: Ascent, rescued: Rescue? = none) -> Text {
       }
     }
 
-    done += bar.size
+    done += bar.size * panel.count
   }
 
   lines.push("")

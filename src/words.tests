@@ -1,4 +1,5 @@
 import ./basket { Item, full_basket }
+import ./card
 import ./notation { Line, parse_line }
 
 test "the hermit thanks you for whatever arrives, and names all of it" {
@@ -54,4 +55,59 @@ test "the report leads to each pull to blame" (line: Line, packed: Basket) {
 
 test "the report leads to a pull that begins or ends its line" {
   expect_blame_in_report(Ascent(parse_line(each("/", "/^", "^/", "v, ^^./^ v^")), full_basket))
+}
+
+// Each row's number, and its count if it has one, as in "2 ×3".
+fn panels_in_report(ascent: Ascent) -> List<Text> {
+  report(ascent).lines().filter(row => row.ends_with("°")).map(row => {
+    cells = row.words().list()
+    ([cells[0]] + cells.filter(cell => cell.starts_with("×"))).join(" ")
+  })
+}
+
+fn panels_on_card(ascent: Ascent) -> List<Text> {
+  card.draw(ascent, score.cues(ascent), "Test")
+    .split_text("class='panel'")
+    .list()[1..]
+    .map(panel => {
+      ["number", "count"]
+        .filter_map(class => panel.cut_text("class='{class}'").1)
+        .filter_map(element => element.cut('<').0.cut('>').1)
+        .join(" ")
+    })
+}
+
+fn expect_same_folds(ascent: Ascent) {
+  rows = panels_in_report(ascent)
+  expect panels_on_card(ascent) == rows + ["{ascent.bar_count() + 1}"]
+  var next = 1
+  for row in rows {
+    (number, count) = row.cut_text(" ×")
+    expect number == "{next}"
+    next += (count else "1").replace(",", "").to_int() else panic("no count")
+  }
+
+  expect next == ascent.bar_count() + 1
+}
+
+test "the report has the card's folds, and counts each bar once" (line: Line, packed: Basket) {
+  ascent = Ascent(line + parse_line(".".repeat(13)), packed) catch _ { return }
+  expect_same_folds(ascent)
+  expect_blame_in_report(ascent)
+}
+
+test "a wait that knocks differently in each bar has a row and a panel for each" {
+  ascent = Ascent(parse_line("^^^^ ^^.. .... .... ^^^^ .... .... .... ^^^^ ^^^^ ^^"), full_basket)
+  expect panels_in_report(ascent) == ["1", "2", "3", "4", "5", "6 ×3", "9", "10", "11"]
+  expect_same_folds(ascent)
+}
+
+test "a fold's count of 1,000 has a comma, but a panel's or a mark's number doesn't" {
+  ascent = Ascent(parse_line("....".repeat(1000) + "^".repeat(20)), full_basket)
+  text = report(ascent)
+  expect text.contains(
+    "\n    1  . . . . ×1,000        0   0°\n 1001  ^ ^ ^ ^               8   6°\n"
+  )
+  expect text.contains("It's mark 4016 of your line.")
+  expect_same_folds(ascent)
 }
