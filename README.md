@@ -53,8 +53,25 @@ pull on the beat tugs the same way, and so does every pull off it, so trade one 
 | dates | 40° | `.x.x..x.` | A rattle |
 | jar | 20° | `..x....x` | A ring of clay |
 
-Each panel of the card is a bar of four beats. Beneath it are your marks, the swing after each, and
-a dot for every knock. A spill puts a red ring around the pull to blame.
+Each panel of the card is a bar of four beats, or a folded wait. Beneath it are your marks, the
+swing after each, and a dot for every knock. A spill puts a red ring around the pull to blame.
+
+## Long waits
+
+A waiting bar has four holds and nothing else, on the beat or off it. Two or more in a row are
+folded into one panel of the card, and one row of the report, with a count of the times it's played.
+Panels keep their bar's number, and the sound has every bar.
+
+    out/lunch '^... .... .... .... ^^^^ ^^^^ ^^^^ ^^^^ ^^^'
+
+    panel  marks            cubits  widest swing
+        1  ^ . . .               2   3°
+        2  . . . . ×3            2   3°
+        5  ^ ^ ^ ^              10   9°
+
+Bars fold only if they knock alike, so that the dots are always the knocks that you hear. From 10 to
+19 cubits a swing takes three beats and knocks differently from bar to bar, so a wait there folds
+only if the basket is empty. And a wait's first bar may stand alone while the swing changes pace.
 
 ## Rescuing a groove
 
@@ -97,6 +114,10 @@ Proved, for every line that the program accepts (with `--rescue`, that's the lin
   each mark once, at its own moment, and each spill once, at the moment of the pull to blame. It has
   each knock that the item's pattern calls for once, and no other, so an item never knocks after it
   spills, or if it wasn't packed. It ends with the hermit's thanks.
+- Given the score's bars, the panels count each one once, in order. Only waiting bars are folded,
+  and every bar of a fold has the same marks and knocks, at the same moments, as the first. Waiting
+  bars in a row that are alike in that way are always folded. Cutting the score into bars is only
+  tested.
 - When a cue is given a sound, no timbre is asked for but its own: that mark's at the height that it
   reached, or that item's knock or spill. Only a hold gets none.
 - The note chosen for the rope never falls with height, and is higher two cubits up.
@@ -111,7 +132,7 @@ Proved, for every rescue that the search finishes:
   the same score. Printing them as the "As played" line is only tested.
 - It's refused as too long only if every rescue would take the ascent over six hours.
 
-The proofs stop at the score and at the choice of timbre. None is about the SVG or the WAV's
+The proofs stop at the score, its folds and the choice of timbre. None is about the SVG or the WAV's
 samples. They also take some definitions from the code: which sign is which mark, whether a basket
 has an item, the items' limits and patterns, how wide a swing is, how hard a pull tugs, and when in
 each swing it matches. The compiler checks that the ascent, the score and both files are made
@@ -120,11 +141,14 @@ without a clock, the machine's random numbers or any other outside input.
 Only tested:
 - Those definitions, against plain models of the spills and the knocks.
 - That the card and the sound follow the score, and so agree. test/agreement.py reads real cards for
-  eleven lines, and listens in the real sound for each mark, knock and spill, an item at a time. It
+  twelve lines, and listens in the real sound for each mark, knock and spill, an item at a time. It
   then checks that the full basket's sound is the sum of those, but for the odd rounded-off peak. One
   is a rescue's line as played, which has to give the rescue's own sound, marks, knocks and spills.
 - That the card has each dot and cross on the right item's line, rings the pull to blame, and shows
   the right items aboard, falling and on the ground. The report leads to the same pull.
+- That the card and the report show the same folds, with the right numbers and counts, and that
+  only a card with a fold explains the sign. The folds are also compared with a plain model's.
+- That the hermit's caption and staff are beneath him.
 - That the basket is drawn at its height and tilt, that neither it nor a falling item is hidden, and
   that the red arrows leave the green only in a spill.
 - What's really heard: the note of a haul, a heave and a slip at every height, which item knocks or
