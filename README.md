@@ -110,33 +110,34 @@ Proved, for every line that the program accepts (with `--rescue`, that's the lin
 - An item spills if, and only if, it was packed and the swing passes its limit. The blame falls on
   the first pull to take it there.
 - A line with no half hold never delivers the jar.
-- The card and the sound are given the same score, which is a list of cues in order of time. It has
-  each mark once, at its own moment, and each spill once, at the moment of the pull to blame. It has
-  each knock that the item's pattern calls for once, and no other, so an item never knocks after it
-  spills, or if it wasn't packed. It ends with the hermit's thanks.
-- Given the score's bars, the panels count each one once, in order. Only waiting bars are folded,
-  and every bar of a fold has the same marks and knocks, at the same moments, as the first. Waiting
-  bars in a row that are alike in that way are always folded. Cutting the score into bars is only
-  tested.
-- When a cue is given a sound, no timbre is asked for but its own: that mark's at the height that it
-  reached, or that item's knock or spill. Only a hold gets none.
+- The card and the sound are given the same score: a list of what happens, in order of time. It has
+  each mark once, at its own moment, and each spill once, at the moment of the pull to blame. It
+  ends with the hermit's thanks.
+- In the score, an item knocks to its pattern while the basket hangs, and once more in the closing
+  bar if it arrives. There are no other knocks, so none after it spills, or if it wasn't packed.
+- The panels count each bar once, in order. Waiting bars in a row are folded if, and only if, they
+  have the same marks and knocks at the same moments. No other bar is folded. Cutting the score into
+  bars is only tested.
+- The sound chosen for a mark is that mark's, at the height that it reached, and the sound chosen
+  for a knock or a spill is that item's. Only holds and half holds get none.
 - The note chosen for the rope never falls with height, and is higher two cubits up.
 
 Proved, for every rescue that the search finishes:
 - It keeps all your played marks, in order, and adds only half holds, and only where `--from`
   allows. All that's aboard when it may begin arrives. Whatever spilled earlier is still blamed on
   the same mark.
-- No rescue could do that with fewer half holds. Where another with as few first differs from it,
-  it's the other that adds a half hold.
+- No rescue could do that with fewer half holds. Among equally few, it puts the first as late as it
+  can, then the second, and so on.
 - The marks that it plays, taken as a line with the same basket, make the very same ascent, and so
   the same score. Printing them as the "As played" line is only tested.
 - It's refused as too long only if every rescue would take the ascent over six hours.
 
-The proofs stop at the score, its folds and the choice of timbre. None is about the SVG or the WAV's
-samples. They also take some definitions from the code: which sign is which mark, whether a basket
-has an item, the items' limits and patterns, how wide a swing is, how hard a pull tugs, and when in
-each swing it matches. The compiler checks that the ascent, the score and both files are made
-without a clock, the machine's random numbers or any other outside input.
+The proofs stop at the score, its folds and the choice of sounds. None is about what the card shows,
+what the report says or what's heard in the WAV file. They also take some definitions on trust from
+the code: which sign is which mark, whether a basket has an item, the items' limits and patterns,
+how wide a swing is, how hard a pull tugs, and when in each swing it matches. The compiler checks
+that the ascent, the score and both files are made without a clock, the machine's random numbers or
+any other outside input.
 
 Only tested:
 - Those definitions, against plain models of the spills and the knocks.
