@@ -34,3 +34,44 @@ No bug found.
   runs at once in one folder, ten times over. The card and the sound were never of different ascents.
 
 Not tried: listening by ear, and read-only files, since the review ran as root.
+
+## 2027-01-07, a second look, at 7a4e8a1
+
+No bug found.
+
+### For the owner to decide
+1. **A run that fails while replacing the pair has already deleted the old card.** NOTES.md allows
+   this "in the moment" of replacement, but it needn't be bad luck. Each of these exited with 1:
+   - The folder is shared and sticky (mode 1777), and `sound.wav` is writable but someone else's.
+     The old card is gone, the old sound stays, and the new pair is in the drafts. The message,
+     `"p/.sound.wav.draft": access is denied`, names the wrong file and doesn't say that the card went.
+   - `.card.svg.draft` is deleted during a long run, as by someone tidying up after an earlier one.
+     The folder ends with the new sound alone: the old pair and the new card are all gone.
+
+   No card was left beside the wrong sound, and the old line makes its files again.
+2. **A caption can promise a quicker swing beside the quickest one.** Panel 4 of
+   `^^^^ ^^^^ ^^^^ ^^^/` says "Expect a quicker swing.", and under it "31 cubits up. A swing takes
+   1 beat." Both are true, since the swing quickens earlier in that bar, but they read oddly together.
+
+### What was tried
+- The program that README.md's `stet release` makes, against the one from before the fold ticket
+  (660b1db), on 400 random lines and baskets. Both refused the same 47. For the rest, the sound was
+  the same byte for byte, and so were the report's sentences. Each panel but the hermit's was drawn
+  as its bar was before, including 714 folds. No sound clipped or was cut off at its end.
+- The "As played" lines of the 159 rescues among those. Each gave the same sound, marks, knocks and
+  spills, and a second rescue added nothing.
+- Captions, on 6,409 panels: the height, tilt, instruction, spilled items and pull to blame fit the
+  panel's own staff, and a number is red just where the swing widened.
+- Layout, measured in Chromium on about 3,600 panels: no text leaves its panel or overlaps other
+  text, and no falling item's badge hides another. I also looked at two and three spills in a panel,
+  and at the end of the longest card, which has 8,101 panels. Its run took 93 s.
+- File modes, with root's right to ignore them dropped: a read-only card, sound, folder or parent
+  fails and changes nothing. Modes survive any umask tried, and a read-only draft is cleared away.
+- Changes during a run: the folder moved or removed, either draft removed, and the sound swapped
+  for a folder. A run suspended for 150 s finished with the right files, and a second run in its
+  folder waited, and then saved its own pair.
+- `--rescue` on eleven lines of up to 64,741 marks, lingering at each pace or going up and down the
+  pillar. Each took under 3 s before saving.
+- About 20 spellings of `--out`, among them `..`, spaces, a newline, a file and an option's name.
+
+Not tried: listening by ear, and any SVG viewer but Chromium.
