@@ -1,12 +1,7 @@
 # Notes
 
 ## Open questions about the spec
-Should a wait fold even where its bars knock on different beats? You asked for every wait to fold,
-but from 10 to 19 cubits a swing takes three beats, so each bar's knocks differ from the last one's.
-Try `^^^^ ^^.. .... .... ....`. One panel with "×3" would show knocks that aren't heard, and leave
-out ones that are, against rule 1. So for now, waiting bars fold only where they knock alike. A wait
-at those heights keeps its panels unless the basket is empty, and at any height a wait's first bar
-may stand alone while the swing changes pace. To fold those too, rule 1 would have to give way.
+None.
 
 ## Rules that must always hold
 1. The card and the sound agree: each mark, knock and spill is on the same beat in both.
