@@ -95,3 +95,18 @@ test "if either name isn't a file that may be written, nothing changes anywhere"
   expect save_ascent("new") fails _
   expect Fs.files == files and io.list_names("out") == names
 }
+
+test "a draft that's deleted during the run doesn't cost the old pair" {
+  save_ascent("old")
+  name = each_file()
+  var message = ""
+  save("out", "new card", add => {
+    add("new sound")
+    io.remove("out/.{name}.draft")
+  }) catch e {
+    message = "{e}"
+  }
+
+  expect has_only_pair("old")
+  expect message.contains("out/{name}")
+}
