@@ -110,3 +110,94 @@ test "a draft that's deleted during the run doesn't cost the old pair" {
   expect has_only_pair("old")
   expect message.contains("out/{name}")
 }
+
+type Files = Map<Text, List<u8>>
+
+// The folder begins with both old files, either of them or neither.
+fn each_old_folder() -> Files {
+  save_ascent("old")
+  for name in ["card.svg", "sound.wav"] {
+    if each(false, true) { io.remove("out/{name}") }
+  }
+
+  copy Fs.files
+}
+
+data Attempt { is_saved: Bool, message: Text }
+
+// Each of the `faults` lets that many calls to the disk through, and then fails one.
+fn attempt_new_ascent(take faults: List<Int>) -> Attempt {
+  Fs.failing_calls = faults
+  var attempt = Attempt { is_saved: true, message: "" }
+  save_ascent("new") catch e { attempt = Attempt { is_saved: false, message: "{e}" } }
+  Fs.failing_calls = []
+  attempt
+}
+
+fn Attempt.names(self, path: Str) -> Bool { @message.contains("\"{path}\"") }
+
+fn expect_no_card_beside_another_sound() {
+  if Fs.files.has("out/card.svg") and Fs.files.has("out/sound.wav") {
+    expect has_pair("out", "old") or has_pair("out", "new")
+  }
+}
+
+// A run that fails for lack of room still clears up, and doesn't lose what the last one kept.
+fn expect_next_runs_to_recover(before: Files) {
+  Fs.free_bytes = 0
+  expect save("out", "a card for which there is no room at all", _ => {}) fails _
+  expect Fs.files == before
+    or has_only_pair("new")
+    or before.is_empty() and Fs.files.size == 1 and holds("out/sound.wav", "new sound")
+
+  Fs.free_bytes = 1000
+  save_ascent("next")
+  expect has_only_pair("next")
+}
+
+test "whichever call fails, the new pair is saved or the folder is as it was, and it says which" {
+  before = each_old_folder()
+  step = each(0..=most_steps)
+  attempt = attempt_new_ascent([step])
+  if attempt.is_saved {
+    expect has_pair("out", "new")
+    for path, _ in Fs.files { expect not path.starts_with("out/.") or attempt.names(path) }
+  } else {
+    expect step < most_steps and Fs.files == before
+    expect attempt.names("out/card.svg")
+      or attempt.names("out/sound.wav")
+      or attempt.message.contains("card.svg and sound.wav")
+    expect not attempt.message.contains("out/.")
+  }
+}
+
+test "whichever two calls fail, each old file is in its place or where the message says" {
+  before = each_old_folder()
+  attempt = attempt_new_ascent([each(0..most_steps), each(0..most_steps)])
+  expect_no_card_beside_another_sound()
+  for path, _ in Fs.files { expect not path.starts_with("out/.") or attempt.names(path) }
+  if attempt.is_saved {
+    expect has_pair("out", "new")
+  } else {
+    for old_path, old_contents in before {
+      expect Fs.files.any((path, contents) => {
+        contents == old_contents and (path == old_path or attempt.names(path))
+      })
+    }
+  }
+
+  expect_next_runs_to_recover(before)
+}
+
+const most_changes = 40  // More than a save makes, even if it has to be undone.
+
+test "a power cut, even while a save is being undone, leaves what the next run can clear" {
+  before = each_old_folder()
+  Fs.failing_changes = [each(0..=most_changes)]
+  Disk.power_loss_after = each(0..=most_changes)
+  _ = tries_new_ascent()
+  Fs.failing_changes = []
+  Disk.restart(each(0..4))
+  expect_no_card_beside_another_sound()
+  expect_next_runs_to_recover(before)
+}
