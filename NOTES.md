@@ -19,6 +19,10 @@ None.
     sound, and a card with the same marks, knocks and spills.
 11. Folding a wait never changes the sound.
 12. The card and the report have the same folds, and count every bar of the ascent exactly once.
+13. A save that fails leaves my old card and sound as they were, or tells me where they are.
+14. A save that fails leaves nothing hidden behind, but for old files that it couldn't put back.
+15. However a save ends, even by a kill or a power cut, a card is never beside another ascent's
+    sound.
 
 ## Other rules
 - The tempo is 90 beats a minute. The sound is 16-bit stereo at 48 kHz.
@@ -55,9 +59,9 @@ None.
 - The hermit's panel fills the rest of its row, with its caption and staff beneath him.
 - In `--basket`, `water` also means the jar, and naming an item twice is refused.
 - Giving an option twice is refused.
-- A run that fails or is stopped leaves the old card and sound as they were, unless that happens in
-  the moment when the new ones take their place. Then the folder may have a sound and no card, and
-  the rest of the new pair is in `.card.svg.draft` and `.sound.wav.draft`.
+- If the disk won't let a run remove a hidden file, it says where that is. If the new pair is in
+  place by then, it still exits with 0.
+- If the folder itself can't be made, opened or locked, the message names both files.
 - A run that's killed, as by Ctrl-C, leaves those hidden drafts until the next run in that folder.
 - The card and the sound keep their permissions when they're replaced. If either is a link, a folder
   or read-only, the run fails and changes nothing.

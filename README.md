@@ -23,6 +23,19 @@ be printed, it's 101, or 141 for a closed pipe.
 The cards for [the safe ascent](examples/safe.svg) and
 [the near disaster](examples/near-disaster.svg) are in examples/.
 
+## When a save goes wrong
+
+A run either saves the whole new pair, or exits with 1 and leaves your old files as they were, with
+nothing hidden beside them. The message names the file that couldn't be saved. There are limits:
+
+- If a second failure keeps the old files from being put back, the message says where they are:
+  `.card.svg.aside` and `.sound.wav.aside`, or `.card.svg.alone` for a card that had no sound.
+- A kill that can't be caught, or a power cut, may leave a half-done save: hidden drafts, old files
+  under those names, or a sound with no card. It never leaves a card beside another ascent's sound.
+
+The next run in that folder begins by clearing up. It removes the drafts, and if there's no
+`card.svg` it puts the old files back. If there is one, it removes them.
+
 ## Writing a line
 
 | Mark | Name | Beats | What it does | What you hear |
@@ -157,8 +170,10 @@ Only tested:
 - Reading the basket and the rest of the command line.
 - That syncopating can save the jar, that a line gives the same files each time, and that the hermit
   is grateful for each of the eight baskets that can arrive.
-- That a failure or a second run never leaves a card beside another ascent's sound, and that the old
-  pair is kept until the new one is whole.
+- That a failed save keeps the old files or says where they are, leaves nothing else hidden unless it
+  says so, and never leaves a card beside another ascent's sound. The tests fail each call to a fake
+  disk, and each two, cut the power at each change, and run two saves at once. test/sticky.sh tries
+  a real shared folder, if it's run as root.
 - That the search for a rescue finishes, and takes seconds at most on the longest line. Its answers
   are also compared with two plain models'.
 - What the report says of a rescue, that just the added half holds are in green squares, that the

@@ -51,7 +51,7 @@ fn rescue_if_asked(options: Options, written: Ascent) -> Rescue? {
   if options.rescue { Rescue(written, options.from else 0) } else { none }
 }
 
-fn save(ascent: Ascent, title: Str, added: Set<Int>, folder: Path) {
+fn save(ascent: Ascent, title: Str, added: Set<Int>, folder: Path) -> pair.Outcome {
   // Both files are made from the one score of this ascent.
   claim before card.draw(drawn, shown, _, _) { drawn == ascent and shown == score.cues(ascent) }
   claim before sound.write(heard, _) { heard == score.cues(ascent) }
@@ -68,7 +68,9 @@ fn main() -> u8 {
   folder: Path = options.out?.path() else "ascent"
   title = options.example?.title else "Your Ascent"
   added = rescued?.added_ticks() else Set()
-  save(ascent, title, added, folder) catch e { return io.report(1, "lunch: {e}") }
+  outcome = save(ascent, title, added, folder)
+  for problem in outcome.problems { Log.line("lunch: {problem}") }
+  if not outcome.is_saved { return 1 }
   Console.print(words.report(ascent, rescued))
   Console.print("Saved card.svg and sound.wav in {folder}.")
   0

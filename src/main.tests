@@ -1,6 +1,6 @@
 // These tests run the real main on a simulated machine.
 import server/scenarios {
-  CommandResult, check_concurrent, main_host, read_file_bytes, run_command, write_file,
+  CommandResult, check_concurrent, main_host, read_file, read_file_bytes, run_command, write_file,
 }
 
 fn with_tool(scene: fn()) { scenarios.run(main, autostart: false, scene) }
@@ -95,6 +95,10 @@ fn sizes_in(folder: Str) -> (Int?, Int?) {
   (read_file_bytes("{folder}/card.svg")?.size, read_file_bytes("{folder}/sound.wav")?.size)
 }
 
+fn names_in(folder: Path) -> List<Text> {
+  main_host().run_function(() => io.list_names(folder) catch e { panic("{e}") })
+}
+
 test "two runs at once leave the card and the sound of one of them" with scenarios {
   with_tool(() => check_concurrent("^ -b nothing", "^^^^^^^. -b nothing"))
 }
@@ -120,6 +124,34 @@ test "a run that fills the disk leaves the last ascent as it was" with scenarios
     main_host().edit_disk(disk => { disk.free_bytes = 1_000_000 })
     expect run_command("/").exit_code == 1
     expect sizes_in("ascent") == old_pair
+  })
+}
+
+test "if a folder has either file's name, the message names it and nothing changes" with scenarios {
+  with_tool(() => {
+    (blocked, other) = each(("sound.wav", "card.svg"), ("card.svg", "sound.wav"))
+    write_file("p/{blocked}/kept", "kept")
+    write_file("p/{other}", "old")
+    expect run_command("/, --out p") == CommandResult {
+      exit_code: 1,
+      stderr: "lunch: can't save \"p/{blocked}\": it's a folder\n",
+    }
+
+    expect names_in("p") == ["card.svg", "sound.wav"]
+    expect read_file("p/{blocked}/kept") == "kept" and read_file("p/{other}") == "old"
+  })
+}
+
+test "a run clears away the drafts that a killed one left" with scenarios {
+  with_tool(() => {
+    write_file("p/sound.wav", "an old sound\n")
+    write_file("p/.card.svg.draft", "half a card")
+    write_file("p/.sound.wav.draft", "half a sound")
+    ran = run_command("/ --out p")
+    expect ran.exit_code == 0 and ran.stderr == ""
+    expect ran.stdout.ends_with("Saved card.svg and sound.wav in p.\n")
+    expect names_in("p") == ["card.svg", "sound.wav"]
+    expect sizes_in("p").1 == 44 + 12 * 128_000 * 4
   })
 }
 

@@ -4,12 +4,21 @@ import system { FakeDisk }
 
 with Fs, Disk, FileInfo, FileControl = FakeDisk.new()
 
-fn save_ascent(name: Str) {
+fn try_ascent(name: Str) -> Outcome {
   save("out", "{name} card", add => {
     add(name)
     add(" sound")
   })
 }
+
+fn save_ascent(name: Str) {
+  outcome = try_ascent(name)
+  expect outcome.is_saved and outcome.problems.is_empty()
+}
+
+fn Outcome.message(self) -> Text { @problems.map(problem => "{problem}").join("\n") }
+
+fn Outcome.names(self, path: Str) -> Bool { @message().contains("\"{path}\"") }
 
 fn holds(path: Str, contents: Str) -> Bool { Fs.files.get(path) == copy contents.bytes }
 
@@ -19,10 +28,7 @@ fn has_pair(folder: Str, name: Str) -> Bool {
 
 fn has_only_pair(name: Str) -> Bool { has_pair("out", name) and Fs.files.size == 2 }
 
-fn tries_new_ascent() -> Bool {
-  save_ascent("new") catch _ { return false }
-  true
-}
+fn tries_new_ascent() -> Bool { try_ascent("new").is_saved }
 
 test "however full the disk is, the folder ends with the new pair or just as it was" {
   save_ascent("old")
@@ -33,7 +39,7 @@ test "however full the disk is, the folder ends with the new pair or just as it 
   expect is_saved or room < "new card".size + "new sound".size
 }
 
-const most_steps = 90  // More than a save takes, so the last fault comes too late.
+const most_steps = 170  // More than a save takes, so the last fault comes too late.
 
 test "whatever fails, one ascent is whole on the disk, and no card is beside another's sound" {
   save_ascent("old")
@@ -92,49 +98,52 @@ test "if either name isn't a file that may be written, nothing changes anywhere"
   }
 
   (files, names) = (copy Fs.files, io.list_names("out"))
-  expect save_ascent("new") fails _
+  outcome = try_ascent("new")
+  expect not outcome.is_saved and outcome.names("out/{name}")
   expect Fs.files == files and io.list_names("out") == names
 }
 
 test "a draft that's deleted during the run doesn't cost the old pair" {
   save_ascent("old")
   name = each_file()
-  var message = ""
-  save("out", "new card", add => {
+  outcome = save("out", "new card", add => {
     add("new sound")
     io.remove("out/.{name}.draft")
-  }) catch e {
-    message = "{e}"
-  }
+  })
 
   expect has_only_pair("old")
-  expect message.contains("out/{name}")
+  expect not outcome.is_saved and outcome.names("out/{name}")
+}
+
+test "a folder that takes a file's place during the run is left where it is" {
+  save_ascent("old")
+  name = each_file()
+  outcome = save("out", "new card", add => {
+    add("new sound")
+    io.remove("out/{name}")
+    io.make_folders("out/{name}")
+    io.save("out/{name}/kept", "kept")
+  })
+
+  expect not outcome.is_saved and outcome.names("out/{name}")
+  expect io.list_names("out") == ["card.svg", "sound.wav"] and holds("out/{name}/kept", "kept")
 }
 
 type Files = Map<Text, List<u8>>
 
-// The folder begins with both old files, either of them or neither.
+// Both old files, either of them or neither.
 fn each_old_folder() -> Files {
-  save_ascent("old")
-  for name in ["card.svg", "sound.wav"] {
-    if each(false, true) { io.remove("out/{name}") }
-  }
-
-  copy Fs.files
+  var files = Files()
+  if each(true, false) { files["out/card.svg"] = copy "old card".bytes }
+  if each(true, false) { files["out/sound.wav"] = copy "old sound".bytes }
+  files
 }
 
-data Attempt { is_saved: Bool, message: Text }
-
-// Each of the `faults` lets that many calls to the disk through, and then fails one.
-fn attempt_new_ascent(take faults: List<Int>) -> Attempt {
-  Fs.failing_calls = faults
-  var attempt = Attempt { is_saved: true, message: "" }
-  save_ascent("new") catch e { attempt = Attempt { is_saved: false, message: "{e}" } }
-  Fs.failing_calls = []
-  attempt
+fn begin_with(files: Files) {
+  io.remove_tree("out")
+  io.make_folders("out")
+  for path, contents in files { Fs.write_file(path, contents) }
 }
-
-fn Attempt.names(self, path: Str) -> Bool { @message.contains("\"{path}\"") }
 
 fn expect_no_card_beside_another_sound() {
   if Fs.files.has("out/card.svg") and Fs.files.has("out/sound.wav") {
@@ -145,7 +154,7 @@ fn expect_no_card_beside_another_sound() {
 // A run that fails for lack of room still clears up, and doesn't lose what the last one kept.
 fn expect_next_runs_to_recover(before: Files) {
   Fs.free_bytes = 0
-  expect save("out", "a card for which there is no room at all", _ => {}) fails _
+  expect not save("out", "a card for which there is no room at all", _ => {}).is_saved
   expect Fs.files == before
     or has_only_pair("new")
     or before.is_empty() and Fs.files.size == 1 and holds("out/sound.wav", "new sound")
@@ -157,8 +166,10 @@ fn expect_next_runs_to_recover(before: Files) {
 
 test "whichever call fails, the new pair is saved or the folder is as it was, and it says which" {
   before = each_old_folder()
+  begin_with(before)
   step = each(0..=most_steps)
-  attempt = attempt_new_ascent([step])
+  Fs.failing_calls = [step]
+  attempt = try_ascent("new")
   if attempt.is_saved {
     expect has_pair("out", "new")
     for path, _ in Fs.files { expect not path.starts_with("out/.") or attempt.names(path) }
@@ -166,36 +177,54 @@ test "whichever call fails, the new pair is saved or the folder is as it was, an
     expect step < most_steps and Fs.files == before
     expect attempt.names("out/card.svg")
       or attempt.names("out/sound.wav")
-      or attempt.message.contains("card.svg and sound.wav")
-    expect not attempt.message.contains("out/.")
+      or attempt.message().contains("card.svg and sound.wav")
+    expect not attempt.message().contains("out/.")
   }
 }
 
 test "whichever two calls fail, each old file is in its place or where the message says" {
-  before = each_old_folder()
-  attempt = attempt_new_ascent([each(0..most_steps), each(0..most_steps)])
-  expect_no_card_beside_another_sound()
-  for path, _ in Fs.files { expect not path.starts_with("out/.") or attempt.names(path) }
-  if attempt.is_saved {
-    expect has_pair("out", "new")
-  } else {
-    for old_path, old_contents in before {
-      expect Fs.files.any((path, contents) => {
-        contents == old_contents and (path == old_path or attempt.names(path))
-      })
+  (before, first) = (each_old_folder(), each(0..most_steps))
+  for second in 0..most_steps {
+    begin_with(before)
+    Fs.failing_calls = [first, second]
+    attempt = try_ascent("new")
+    if not Fs.failing_calls.is_empty() { return }  // The save ended before the second fault.
+
+    expect_no_card_beside_another_sound()
+    for path, _ in Fs.files { expect not path.starts_with("out/.") or attempt.names(path) }
+    if attempt.is_saved {
+      expect has_pair("out", "new")
+    } else {
+      for old_path, old_contents in before {
+        expect Fs.files.any((path, contents) => {
+          contents == old_contents and (path == old_path or attempt.names(path))
+        })
+      }
     }
+
+    expect_next_runs_to_recover(before)
   }
 
-  expect_next_runs_to_recover(before)
+  panic("the save took more than most_steps")
 }
 
-const most_changes = 40  // More than a save makes, even if it has to be undone.
+const most_changes = 30  // More than a save makes, so the last fault comes too late.
 
 test "a power cut, even while a save is being undone, leaves what the next run can clear" {
-  before = each_old_folder()
-  Fs.failing_changes = [each(0..=most_changes)]
-  Disk.power_loss_after = each(0..=most_changes)
-  _ = tries_new_ascent()
+  (before, fault) = (each_old_folder(), each(0..=most_changes))
+  begin_with(before)
+  changes_before = Fs.changes_tried
+  Fs.failing_changes = [fault]
+  _ = try_ascent("new")
+  changes = Fs.changes_tried - changes_before
+  expect fault < most_changes or changes < most_changes
+  Fs.failing_changes = []
+
+  // The same again, with the power cut at each of those changes.
+  begin_with(before)
+  Fs.failing_changes = [fault]
+  Disk.power_loss_after = each(0..=changes)
+  _ = try_ascent("new")
   Fs.failing_changes = []
   Disk.restart(each(0..4))
   expect_no_card_beside_another_sound()
