@@ -1,6 +1,8 @@
 // These tests run the real main on a simulated machine.
+import unix
 import server/scenarios {
-  CommandResult, check_concurrent, main_host, read_file, read_file_bytes, run_command, write_file,
+  CommandResult, check_concurrent, main_host, read_file, read_file_bytes, run_command,
+  set_disk_fault, start_command, write_file,
 }
 
 fn with_tool(scene: fn()) { scenarios.run(main, autostart: false, scene) }
@@ -152,6 +154,37 @@ test "a run clears away the drafts that a killed one left" with scenarios {
     expect ran.stdout.ends_with("Saved card.svg and sound.wav in p.\n")
     expect names_in("p") == ["card.svg", "sound.wav"]
     expect sizes_in("p").1 == 44 + 12 * 128_000 * 4
+  })
+}
+
+const most_syncs = 20  // More than a save makes, so the last signal comes too late.
+
+// Each sync takes a second here, so that a signal can come at each step of the save.
+test "whenever it's stopped, even twice, it leaves one whole pair and ends by the signal"
+    with scenarios {
+  with_tool(() => {
+    write_file("p/card.svg", "old card")
+    write_file("p/sound.wav", "old sound")
+    set_disk_fault(:slow(1s))
+    (signal, exit_code) = each((unix.SignalKind.int, 130), (:term, 143), (:hup, 129))
+    syncs = each(0..=most_syncs)
+    run = start_command("^ -b nothing -o p")
+    if run.wait_for_exit(1s * syncs + 100ms) == 0 { return }
+
+    expect syncs < most_syncs
+    run.signal(signal)
+    if run.wait_for_exit(500ms) is none { run.signal(signal) }
+    expect run.wait_for_exit(1s * most_syncs) == exit_code
+    expect run.stdout() == "" and run.stderr() == ""
+
+    set_disk_fault(:ok)
+    expect names_in("p") == ["card.svg", "sound.wav"]
+    if read_file("p/card.svg") == "old card" {
+      expect read_file("p/sound.wav") == "old sound"
+    } else {
+      expect read_file("p/card.svg") is some(card) and card.ends_with("</svg>\n")
+      expect sizes_in("p").1 == 44 + 7 * 128_000 * 4
+    }
   })
 }
 
