@@ -20,7 +20,8 @@ None.
 11. Folding a wait never changes the sound.
 12. The card and the report have the same folds, and count every bar of the ascent exactly once.
 13. A save that fails leaves my old card and sound as they were, or tells me where they are.
-14. A save that fails leaves nothing hidden behind, but for old files that it couldn't put back.
+14. A save that fails or that I interrupt leaves nothing hidden behind, but for old files that it
+    couldn't put back.
 15. However a save ends, even by a kill or a power cut, a card is never beside another ascent's
     sound.
 
@@ -62,6 +63,7 @@ None.
 - If the disk won't let a run remove a hidden file, it says where that is. If the new pair is in
   place by then, it still exits with 0.
 - If the folder itself can't be made, opened or locked, the message names both files.
-- A run that's killed, as by Ctrl-C, leaves those hidden drafts until the next run in that folder.
+- A run that's stopped while saving prints no report, even if the new pair is in place.
+- A signal that the run was started to ignore, as under `nohup`, is ignored while it saves too.
 - The card and the sound keep their permissions when they're replaced. If either is a link, a folder
   or read-only, the run fails and changes nothing.

@@ -26,12 +26,19 @@ The cards for [the safe ascent](examples/safe.svg) and
 ## When a save goes wrong
 
 A run either saves the whole new pair, or exits with 1 and leaves your old files as they were, with
-nothing hidden beside them. The message names the file that couldn't be saved. There are limits:
+nothing hidden beside them. The message names the file that couldn't be saved.
+
+After Ctrl-C, SIGTERM or SIGHUP, the folder has the old files or the whole new pair, and nothing
+hidden from that run, which ends by that signal. It stops as soon as the disk has finished what it
+was already asked to do, and a second Ctrl-C doesn't cut the clearing up short.
+
+There are limits:
 
 - If a second failure keeps the old files from being put back, the message says where they are:
   `.card.svg.aside` and `.sound.wav.aside`, or `.card.svg.alone` for a card that had no sound.
-- A kill that can't be caught, or a power cut, may leave a half-done save: hidden drafts, old files
-  under those names, or a sound with no card. It never leaves a card beside another ascent's sound.
+- Any other kill, such as SIGKILL, or a power cut may leave a half-done save: hidden drafts, old
+  files under those names, or a sound with no card. It never leaves a card beside another ascent's
+  sound.
 
 The next run in that folder begins by clearing up. It removes the drafts, and if there's no
 `card.svg` it puts the old files back. If there is one, it removes them.
@@ -174,6 +181,8 @@ Only tested:
   says so, and never leaves a card beside another ascent's sound. The tests fail each call to a fake
   disk, and each two, cut the power at each change, and run two saves at once. test/sticky.sh tries
   a real shared folder, if it's run as root.
+- That a signal at any step of a save leaves one whole pair and nothing hidden. test/stopping.py also
+  stops a real run while it searches, writes, waits for another run or can't print.
 - That the search for a rescue finishes, and takes seconds at most on the longest line. Its answers
   are also compared with two plain models'.
 - What the report says of a rescue, that just the added half holds are in green squares, that the

@@ -70,7 +70,8 @@ fn main() -> u8 {
   added = rescued?.added_ticks() else Set()
   outcome = save(ascent, title, added, folder)
   for problem in outcome.problems { Log.line("lunch: {problem}") }
-  if not outcome.is_saved { return 1 }
+  if outcome.signal is some(signal) { Signals.exit_with_signal(signal) }
+  if outcome.signal is not none or not outcome.is_saved { return 1 }
   Console.print(words.report(ascent, rescued))
   Console.print("Saved card.svg and sound.wav in {folder}.")
   0

@@ -5,6 +5,9 @@
 // is never beside another ascent's sound, and a folder with a card has nothing to put back.
 import io
 import system { unquoted_line }
+import tasks
+import unix { SignalKind }
+import ./stopping { Stop }
 
 const card_name = "card.svg"
 const sound_name = "sound.wav"
@@ -21,7 +24,8 @@ table Hidden  | path: Str          | file: Str  | is_old: Bool {
 
 pub data Outcome {
   is_saved: Bool,
-  problems: List<LogLine>,  // Why it wasn't, and where anything is that's left hidden.
+  problems: List<LogLine>,     // Why it wasn't, and where anything is that's left hidden.
+  signal: SignalKind? = none,  // One that came meanwhile, and should now end the program.
 }
 
 pub fn save(
@@ -32,13 +36,26 @@ pub fn save(
   folder = io.Folder.open_or_create(path) catch e { return cannot_begin(e) }
   _lock = folder.lock() catch e { return cannot_begin(e) }
 
-  var outcome = Outcome { is_saved: true, problems: [] }
+  // Until now a signal could simply end the program, since it had nothing in the folder.
+  (outcome, signal) =
+    stopping.hold_off((edit stop) => save_in(folder, edit stop, card, write_sound))
+  Outcome { ..outcome, signal }
+}
+
+fn save_in(
+  folder: io.Folder,
+  edit stop: Stop,
+  card: Str,
+  write_sound: fn(fn([u8]) fails io.Error) fails io.Error,
+) -> Outcome {
+  var outcome = Outcome { is_saved: false, problems: [] }
   {
     clear_half_done_save(folder)
-    write_drafts(folder, card, write_sound)
+    stop.allow(() => write_drafts(folder, card, write_sound))
     replace_pair(folder)
+    outcome.is_saved = true
   } catch e {
-    outcome = Outcome { is_saved: false, problems: ["can't save {e}"] }
+    if e.reason != :canceled { outcome.problems.push("can't save {e}") }
     for draft in [Hidden.card_draft, :sound_draft] {
       discard(folder, draft) catch _ {}
     }
@@ -66,7 +83,10 @@ fn write_drafts(
   check_writable(folder)
   saving(folder, card_name, () => folder.stage(card_name, card, at: Hidden.card_draft.path))
   saving(folder, sound_name, () => {
-    folder.stage_with(sound_name, at: Hidden.sound_draft.path, write_sound)
+    folder.stage_with(sound_name, at: Hidden.sound_draft.path, add => write_sound(piece => {
+      if not tasks.yield_now() { fail folder.error(sound_name, :canceled) }
+      add(piece)
+    }))
   })
 }
 
@@ -146,8 +166,9 @@ fn unhide(folder: io.Folder, hidden: Hidden) {
   saving(folder, hidden.file, () => folder.rename(hidden.path, hidden.file))
 }
 
+// A draft that comes back after a power cut does no harm, so stopping needn't wait for a sync.
 fn discard(folder: io.Folder, hidden: Hidden) {
   if has_hidden(folder, hidden) {
-    saving(folder, hidden.file, () => folder.remove(hidden.path))
+    saving(folder, hidden.file, () => folder.remove(hidden.path, durable: hidden.is_old))
   }
 }

@@ -1,8 +1,9 @@
 // These files are tiny, so that the tests can try a fault at every step of a save.
 import file_details
+import sockets { FakeSignals }
 import system { FakeDisk }
 
-with Fs, Disk, FileInfo, FileControl = FakeDisk.new()
+with Fs, Disk, FileInfo, FileControl = FakeDisk.new(), Signals = FakeSignals.new()
 
 fn try_ascent(name: Str) -> Outcome {
   save("out", "{name} card", add => {
