@@ -111,3 +111,28 @@ test "a fold's count of 1,000 has a comma, but a panel's or a mark's number does
   expect text.contains("It's mark 4016 of your line.")
   expect_same_folds(ascent)
 }
+
+// Each bar's caption and the small print beneath it.
+fn captions(ascent: Ascent) -> List<(Text, Text)> {
+  var aboard = ascent.packed, lines = List<(Text, Text)>()
+  for cues in score.cues(ascent).chunks_by(cue => cue.pulse / 32)[..ascent.bar_count()] {
+    bar = Bar(cues, aboard)
+    lines.push((instruction(bar), small_print(bar)))
+    aboard = bar.kept
+  }
+
+  lines
+}
+
+test "a caption doesn't promise a quicker swing that has already come" {
+  expect captions(Ascent(parse_line("^^^^ ^^^^ ^^^^ ^^^/"), full_basket))[1..4] == [
+    ("Expect a quicker swing.", "12 cubits up. A swing takes 4 beats."),
+    ("The swing is quicker now.", "24 cubits up. A swing takes 2 beats."),
+    ("The swing is quicker now.", "31 cubits up. A swing takes 1 beat."),
+  ]
+}
+
+test "a caption gives the plain instruction if the swing it shows is no quicker, and won't be" {
+  ascent = Ascent(parse_line("^^^^ //.. .... ..vv //.. ^^^^ ^^^^ ^^^^ ^^^^"), full_basket)
+  expect captions(ascent)[4].0 == "Haul hand over hand."
+}
