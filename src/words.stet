@@ -26,6 +26,15 @@ pub fn arrival(arrived: Basket) -> Text { "Arrived: {list_items(arrived.items())
 
 // The first line of a panel's caption.
 pub fn instruction(bar: Bar) -> Text {
+  // What it says of the swing is true of the one that's shown, which the small print gives.
+  claim if result == "Expect a quicker swing." {
+    pace_at(bar.steps[bar.steps.size - 1].after.height).beats < bar.shown.after.pace.beats
+  }
+
+  claim if result == "The swing is quicker now." {
+    bar.shown.after.pace.beats < bar.steps[0].before.pace.beats
+  }
+
   shown = bar.shown
   if not bar.spilled.is_empty() { return "Spilled: the {list_items(bar.spilled)}." }
   if shown.has_arrived() { return "Bring the basket within his reach." }

@@ -1,4 +1,4 @@
-import ./basket { Item, full_basket }
+import ./basket { Item, full_basket, parse_basket }
 import ./card
 import ./notation { Line, parse_line }
 
@@ -135,4 +135,44 @@ test "a caption doesn't promise a quicker swing that has already come" {
 test "a caption gives the plain instruction if the swing it shows is no quicker, and won't be" {
   ascent = Ascent(parse_line("^^^^ //.. .... ..vv //.. ^^^^ ^^^^ ^^^^ ^^^^"), full_basket)
   expect captions(ascent)[4].0 == "Haul hand over hand."
+}
+
+// Reads the swing from the small print, and takes the paces from README.md's table.
+fn expect_captions_to_agree_on_the_swing(ascent: Ascent) {
+  for number, (caption, beneath) in captions(ascent) {
+    if caption.starts_with("Spilled") { continue }
+    printed = number_after(beneath, "A swing takes ")
+    steps = ascent.steps.filter(step => step.tick / 8 == number)
+    is_coming = beats_at(steps[steps.size - 1].after.height) < printed
+    has_come = printed < beats_on_first_beat(ascent, number)
+    is_ever_due = steps.any(step => beats_at(step.after.height) < step.after.pace.beats)
+    match caption {
+      "Expect a quicker swing." => { expect is_ever_due and is_coming }
+      "The swing is quicker now." => { expect is_ever_due and has_come and not is_coming }
+      "Haul hand over hand." | "Heave with a straight back." => {
+        expect not is_ever_due or not (is_coming or has_come)
+      }
+      else => { expect not caption.contains("swing") }
+    }
+  }
+}
+
+fn beats_at(cubits: Int) -> Int { max(4 - cubits / 10, 1) }
+
+// The bar's first beat may come in the middle of the last bar's last mark.
+fn beats_on_first_beat(ascent: Ascent, bar: Int) -> Int {
+  step = ascent.steps.last_where(step => step.tick <= 8 * bar) else panic("marks begin at 0")
+  (if step.tick == 8 * bar { step.after } else { step.after.after_tick() }).pace.beats
+}
+
+test "what a caption says of the swing agrees with its small print" (line: Line, packed: Basket) {
+  expect_captions_to_agree_on_the_swing(Ascent(line, packed) catch _ { return })
+}
+
+test "the captions agree on the swing through every change of pace, in any four marks" {
+  start = "^".repeat(each(3, 4, 8, 9, 13, 14)) + each("", ",", "..", "^^vvv")
+  var marks = ""
+  for _ in 0..4 { marks += each("/", "^", ".", "v") }
+  line = parse_line(start + marks + "^".repeat(20))
+  expect_captions_to_agree_on_the_swing(Ascent(line, parse_basket("nothing")))
 }
