@@ -24,6 +24,7 @@ None.
     couldn't put back.
 15. However a save ends, even by a kill or a power cut, a card is never beside another ascent's
     sound.
+16. What a caption says of the swing agrees with the small print beneath it.
 
 ## Other rules
 - The tempo is 90 beats a minute. The sound is 16-bit stereo at 48 kHz.
@@ -42,6 +43,11 @@ None.
 - In a closing bar, the bread, dates and jar that arrived knock once each on beats 1, 2 and 3, and
   the hermit hums an amen on beat 4.
 - A panel's close-up has the basket's true tilt. On the rope, a wide swing is drawn narrower to fit.
+- A caption speaks of the swing only if some mark in its bar leaves the basket high enough for a
+  quicker one, and nothing more pressing has to be said. It's "Expect a quicker swing." if the bar
+  ends high enough for a quicker swing than the small print gives. Otherwise it's "The swing is
+  quicker now." if the small print's is quicker than the one on the bar's first beat, and else the
+  plain instruction to haul or heave.
 - The close-up's green spans the limit of the item that spills there, or else of the next to go. The
   arrows' tips leave it only in a spill.
 - Marks that are left over at the top aren't played or drawn, and the report counts them.

@@ -141,6 +141,9 @@ Proved, for every line that the program accepts (with `--rescue`, that's the lin
 - The sound chosen for a mark is that mark's, at the height that it reached, and the sound chosen
   for a knock or a spill is that item's. Only holds and half holds get none.
 - The note chosen for the rope never falls with height, and is higher two cubits up.
+- The caption chosen for a bar expects a quicker swing only if the bar ends high enough for one
+  quicker than at the moment that its panel shows. It says that the swing is quicker now only if it's
+  quicker at that moment than at the bar's first mark.
 
 Proved, for every rescue that the search finishes:
 - It keeps all your played marks, in order, and adds only half holds, and only where `--from`
@@ -152,12 +155,12 @@ Proved, for every rescue that the search finishes:
   the same score. Printing them as the "As played" line is only tested.
 - It's refused as too long only if every rescue would take the ascent over six hours.
 
-The proofs stop at the score, its folds and the choice of sounds. None is about what the card shows,
-what the report says or what's heard in the WAV file. They also take some definitions on trust from
-the code: which sign is which mark, whether a basket has an item, the items' limits and patterns,
-how wide a swing is, how hard a pull tugs, and when in each swing it matches. The compiler checks
-that the ascent, the score and both files are made without a clock, the machine's random numbers or
-any other outside input.
+The proofs stop at the score, its folds, the choice of sounds and those two captions. None is about
+what the card shows, what the report says, what's heard in the WAV file or how the files are saved.
+They also take some definitions on trust from the code: which sign is which mark, whether a basket
+has an item, the items' limits and patterns, how wide a swing is, how hard a pull tugs, and when in
+each swing it matches. The compiler checks that the ascent, the score and both files are made
+without a clock, the machine's random numbers or any other outside input.
 
 Only tested:
 - Those definitions, against plain models of the spills and the knocks.
@@ -169,6 +172,7 @@ Only tested:
   the right items aboard, falling and on the ground. The report leads to the same pull.
 - That the card and the report show the same folds, with the right numbers and counts, and that
   only a card with a fold explains the sign. The folds are also compared with a plain model's.
+- That those two captions are given when they're due, and agree with the swing in the small print.
 - That the hermit's caption and staff are beneath him.
 - That the basket is drawn at its height and tilt, that neither it nor a falling item is hidden, and
   that the red arrows leave the green only in a spill.

@@ -380,7 +380,7 @@
     fill='#1d2c47'>3°</text>
 </g>
 <text x='14' y='325' font-size='17' font-weight='bold'
-  fill='#1d2c47'>Expect a quicker swing.</text>
+  fill='#1d2c47'>The swing is quicker now.</text>
 <text x='14' y='344' font-size='13' fill='#66738a'>22 cubits up. A swing takes 2 beats.</text>
   <g transform='translate(0 354)'><g text-anchor='middle'><path d='M46 64 V121' stroke='#c5ccd8'/><path d='M118 64 V121' stroke='#c5ccd8'/><path d='M190 64 V121' stroke='#c5ccd8'/><path d='M262 64 V121' stroke='#c5ccd8'/><g transform='translate(20 74) rotate(0) scale(0.68)'><use href='#bread'/></g><path d='M36 74 H332' stroke='#b97a24' opacity='0.45'/><g transform='translate(20 93) rotate(0) scale(0.68)'><use href='#dates'/></g><path d='M36 93 H332' stroke='#77304a' opacity='0.45'/><g transform='translate(20 112) rotate(0) scale(0.68)'><use href='#jar'/></g><path d='M36 112 H332' stroke='#1d869c' opacity='0.45'/><text class='mark' x='46' y='28' font-family='DejaVu Sans Mono, Menlo, monospace'
   font-size='25' font-weight='bold' fill='#1d2c47'>^</text><text x='46' y='54' font-size='12' font-weight='bold' fill='#66738a'>3°</text><circle class='knock dates' cx='64' cy='93' r='4' fill='#77304a'/><circle class='knock jar' cx='91' cy='112' r='4' fill='#1d869c'/><text class='mark' x='118' y='28' font-family='DejaVu Sans Mono, Menlo, monospace'

@@ -49,7 +49,11 @@ pub fn instruction(bar: Bar) -> Text {
   }
 
   if bar.steps.any(step => pace_at(step.after.height).beats < step.after.pace.beats) {
-    return "Expect a quicker swing."
+    (first, last, beats) = (bar.steps[0], bar.steps[bar.steps.size - 1], shown.after.pace.beats)
+    if pace_at(last.after.height).beats < beats { return "Expect a quicker swing." }
+
+    // A pace only changes on a beat, so the first mark has the first beat's, even if it's off it.
+    if beats < first.before.pace.beats { return "The swing is quicker now." }
   }
 
   if shown.mark == :heave { "Heave with a straight back." } else { "Haul hand over hand." }
