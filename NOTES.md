@@ -66,8 +66,7 @@ None.
 - The hermit's panel fills the rest of its row, with its caption and staff beneath him.
 - In `--basket`, `water` also means the jar, and naming an item twice is refused.
 - Giving an option twice is refused.
-- If the disk won't let a run remove a hidden file, it says where that is. If the new pair is in
-  place by then, it still exits with 0.
+- A run that has saved the new pair exits with 0, even if it couldn't then remove the old files.
 - If the folder itself can't be made, opened or locked, the message names both files.
 - A run that's stopped while saving prints no report, even if the new pair is in place.
 - A signal that the run was started to ignore, as under `nohup`, is ignored while it saves too.

@@ -39,6 +39,7 @@ There are limits:
 - Any other kill, such as SIGKILL, or a power cut may leave a half-done save: hidden drafts, old
   files under those names, or a sound with no card. It never leaves a card beside another ascent's
   sound.
+- If the disk won't let a hidden file be removed, the run says where it is.
 
 The next run in that folder begins by clearing up. It removes the drafts, and if there's no
 `card.svg` it puts the old files back. If there is one, it removes them.
@@ -142,8 +143,8 @@ Proved, for every line that the program accepts (with `--rescue`, that's the lin
   for a knock or a spill is that item's. Only holds and half holds get none.
 - The note chosen for the rope never falls with height, and is higher two cubits up.
 - The caption chosen for a bar expects a quicker swing only if the bar ends high enough for one
-  quicker than at the moment that its panel shows. It says that the swing is quicker now only if it's
-  quicker at that moment than at the bar's first mark.
+  quicker than at the moment that its panel shows. It says that the swing is quicker now only if
+  it's quicker at that moment than at the bar's first mark.
 
 Proved, for every rescue that the search finishes:
 - It keeps all your played marks, in order, and adds only half holds, and only where `--from`
@@ -172,7 +173,7 @@ Only tested:
   the right items aboard, falling and on the ground. The report leads to the same pull.
 - That the card and the report show the same folds, with the right numbers and counts, and that
   only a card with a fold explains the sign. The folds are also compared with a plain model's.
-- That those two captions are given when they're due, and agree with the swing in the small print.
+- That the captions about the swing are given when they're due, and agree with the small print.
 - That the hermit's caption and staff are beneath him.
 - That the basket is drawn at its height and tilt, that neither it nor a falling item is hidden, and
   that the red arrows leave the green only in a spill.
@@ -181,12 +182,12 @@ Only tested:
 - Reading the basket and the rest of the command line.
 - That syncopating can save the jar, that a line gives the same files each time, and that the hermit
   is grateful for each of the eight baskets that can arrive.
-- That a failed save keeps the old files or says where they are, leaves nothing else hidden unless it
-  says so, and never leaves a card beside another ascent's sound. The tests fail each call to a fake
-  disk, and each two, cut the power at each change, and run two saves at once. test/sticky.sh tries
-  a real shared folder, if it's run as root.
-- That a signal at any step of a save leaves one whole pair and nothing hidden. test/stopping.py also
-  stops a real run while it searches, writes, waits for another run or can't print.
+- That a failed save keeps the old files or says where they are, leaves nothing else hidden unless
+  it says so, and never leaves a card beside another ascent's sound. The tests fail each call to a
+  fake disk, and each two, cut the power at each change, and run two saves at once. test/sticky.sh
+  tries a real shared folder, if it's run as root.
+- That a signal at any step of a save leaves one whole pair and nothing hidden. test/stopping.py
+  also stops a real run while it searches, writes, waits for another run or can't print.
 - That the search for a rescue finishes, and takes seconds at most on the longest line. Its answers
   are also compared with two plain models'.
 - What the report says of a rescue, that just the added half holds are in green squares, that the
