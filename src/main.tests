@@ -1,11 +1,17 @@
-// These tests run the real main on a simulated machine.
-import unix
-import server/scenarios {
-  CommandResult, check_concurrent, main_host, read_file, read_file_bytes, run_command,
-  set_disk_fault, start_command, write_file,
+// These tests run the real main on a simulated machine. This file has those of the command line,
+// and src/command/ has a file for each other subject.
+import server/scenarios { CommandResult, main_host, read_file_bytes, run_command }
+
+pub fn with_tool(scene: fn()) { scenarios.run(main, autostart: false, scene) }
+
+// Both files have to come from the same run. The runs differ in length, so their sizes tell.
+pub fn sizes_in(folder: Str) -> (Int?, Int?) {
+  (read_file_bytes("{folder}/card.svg")?.size, read_file_bytes("{folder}/sound.wav")?.size)
 }
 
-fn with_tool(scene: fn()) { scenarios.run(main, autostart: false, scene) }
+pub fn names_in(folder: Path) -> List<Text> {
+  main_host().run_function(() => io.list_names(folder) catch e { panic("{e}") })
+}
 
 fn refusal(message: Str) -> CommandResult {
   CommandResult { exit_code: 2, stderr: "lunch: {message}\n" }
@@ -68,122 +74,6 @@ test "it plays an example in place of a line" with scenarios {
     for arguments in ["", "/ -e safe"] {
       refused = run_command(arguments)
       expect refused.exit_code == 2 and refused.stderr.contains("either a line of marks or")
-    }
-  })
-}
-
-test "the card has the title of what was played" with scenarios {
-  with_tool(() => {
-    for (arguments, title) in [("^", "Your Ascent"), ("-e safe", "A Safe Ascent")] {
-      expect run_command(arguments).exit_code == 0
-      expect read_file_bytes("ascent/card.svg") is some(card) and card.contains(">{title}</text>")
-    }
-  })
-}
-
-test "it saves in the folder that's named, or says why it can't" with scenarios {
-  with_tool(() => {
-    expect run_command("^ --out a/b").exit_code == 0
-    expect read_file_bytes("a/b/sound.wav")?.size == 44 + 7 * 128_000 * 4
-    expect read_file_bytes("a/b/card.svg") is some(card) and card.starts_with("<svg")
-    write_file("taken", "")
-    refused = run_command("^ --out taken")
-    expect refused.exit_code == 1 and refused.stdout == "" and refused.stderr.contains("taken")
-  })
-}
-
-// Both files have to come from the same run. The runs differ in length, so their sizes tell.
-fn sizes_in(folder: Str) -> (Int?, Int?) {
-  (read_file_bytes("{folder}/card.svg")?.size, read_file_bytes("{folder}/sound.wav")?.size)
-}
-
-fn names_in(folder: Path) -> List<Text> {
-  main_host().run_function(() => io.list_names(folder) catch e { panic("{e}") })
-}
-
-test "two runs at once leave the card and the sound of one of them" with scenarios {
-  with_tool(() => check_concurrent("^ -b nothing", "^^^^^^^. -b nothing"))
-}
-
-test "whatever fails, a card is never left beside another ascent's sound" with scenarios {
-  with_tool(() => {
-    (first, second) = ("^ -b nothing", "^^^^^^^. -b nothing")
-    expect run_command("{second} -o apart").exit_code == 0
-    expect run_command(first).exit_code == 0
-    (old_pair, new_pair) = (sizes_in("ascent"), sizes_in("apart"))
-    expect old_pair.0 != new_pair.0 and old_pair.1 != new_pair.1
-
-    exit_code = simulate(() => run_command(second).exit_code)
-    pair = sizes_in("ascent")
-    expect pair == new_pair or exit_code != 0 and (pair == old_pair or pair.0 is none)
-  })
-}
-
-test "a run that fills the disk leaves the last ascent as it was" with scenarios {
-  with_tool(() => {
-    expect run_command("^").exit_code == 0
-    old_pair = sizes_in("ascent")
-    main_host().edit_disk(disk => { disk.free_bytes = 1_000_000 })
-    expect run_command("/").exit_code == 1
-    expect sizes_in("ascent") == old_pair
-  })
-}
-
-test "if a folder has either file's name, the message names it and nothing changes" with scenarios {
-  with_tool(() => {
-    (blocked, other) = each(("sound.wav", "card.svg"), ("card.svg", "sound.wav"))
-    write_file("p/{blocked}/kept", "kept")
-    write_file("p/{other}", "old")
-    expect run_command("/, --out p") == CommandResult {
-      exit_code: 1,
-      stderr: "lunch: can't save \"p/{blocked}\": it's a folder\n",
-    }
-
-    expect names_in("p") == ["card.svg", "sound.wav"]
-    expect read_file("p/{blocked}/kept") == "kept" and read_file("p/{other}") == "old"
-  })
-}
-
-test "a run clears away the drafts that a killed one left" with scenarios {
-  with_tool(() => {
-    write_file("p/sound.wav", "an old sound\n")
-    write_file("p/.card.svg.draft", "half a card")
-    write_file("p/.sound.wav.draft", "half a sound")
-    ran = run_command("/ --out p")
-    expect ran.exit_code == 0 and ran.stderr == ""
-    expect ran.stdout.ends_with("Saved card.svg and sound.wav in p.\n")
-    expect names_in("p") == ["card.svg", "sound.wav"]
-    expect sizes_in("p").1 == 44 + 12 * 128_000 * 4
-  })
-}
-
-const most_syncs = 20  // More than a save makes, so the last signal comes too late.
-
-// Each sync takes a second here, so that a signal can come at each step of the save.
-test "whenever it's stopped, even twice, it leaves one whole pair and ends by the signal"
-    with scenarios {
-  with_tool(() => {
-    write_file("p/card.svg", "old card")
-    write_file("p/sound.wav", "old sound")
-    set_disk_fault(:slow(1s))
-    (signal, exit_code) = each((unix.SignalKind.int, 130), (:term, 143), (:hup, 129))
-    syncs = each(0..=most_syncs)
-    run = start_command("^ -b nothing -o p")
-    if run.wait_for_exit(1s * syncs + 100ms) == 0 { return }
-
-    expect syncs < most_syncs
-    run.signal(signal)
-    if run.wait_for_exit(500ms) is none { run.signal(signal) }
-    expect run.wait_for_exit(1s * most_syncs) == exit_code
-    expect run.stdout() == "" and run.stderr() == ""
-
-    set_disk_fault(:ok)
-    expect names_in("p") == ["card.svg", "sound.wav"]
-    if read_file("p/card.svg") == "old card" {
-      expect read_file("p/sound.wav") == "old sound"
-    } else {
-      expect read_file("p/card.svg") is some(card) and card.ends_with("</svg>\n")
-      expect sizes_in("p").1 == 44 + 7 * 128_000 * 4
     }
   })
 }
