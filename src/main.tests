@@ -4,7 +4,7 @@ import server/scenarios { CommandResult, main_host, read_file_bytes, run_command
 
 pub fn with_tool(scene: fn()) { scenarios.run(main, autostart: false, scene) }
 
-// Both files have to come from the same run. The runs differ in length, so their sizes tell.
+// The sizes of the card and the sound, which tell apart the files of ascents that differ in length.
 pub fn sizes_in(folder: Str) -> (Int?, Int?) {
   (read_file_bytes("{folder}/card.svg")?.size, read_file_bytes("{folder}/sound.wav")?.size)
 }
@@ -15,6 +15,12 @@ pub fn names_in(folder: Path) -> List<Text> {
 
 fn refusal(message: Str) -> CommandResult {
   CommandResult { exit_code: 2, stderr: "lunch: {message}\n" }
+}
+
+fn expect_refusal(arguments: Str, reason: Str) {
+  refused = run_command(arguments)
+  expect refused.exit_code == 2 and refused.stdout == "" and refused.stderr.contains(reason)
+  expect sizes_in("ascent") == (none, none)
 }
 
 test "a mistake is explained" with scenarios {
@@ -30,6 +36,19 @@ test "a mistake is explained" with scenarios {
       "the line has no marks. The marks are:  / haul  ^ heave  . hold  , half hold  v slip"
     )
     expect run_command("/ -b jar,water") == refusal("the basket has room for jar only once")
+  })
+}
+
+test "a line or a basket that's refused prints no report, and saves nothing" with scenarios {
+  with_tool(() => {
+    for (arguments, reason) in [
+      ("'^ v v'", "would never reach the hermit"),
+      ("'/ / x'", "character 5 (x)"),
+      ("/" + ".".repeat(830), "would take over six hours"),
+      ("/ --basket jar,water", "only once"),
+    ] {
+      expect_refusal(arguments, reason)
+    }
   })
 }
 
@@ -66,10 +85,7 @@ test "a mistake in asking for a rescue is explained, and nothing is saved" with 
       ("//^. --rescue --from 3 --from 3", "--from was given twice"),
       ("/v --rescue", "would never reach the hermit"),
     ] {
-      refused = run_command(arguments)
-      expect refused.exit_code == 2 and refused.stdout == "" and refused.stderr.contains(reason)
+      expect_refusal(arguments, reason)
     }
-
-    expect sizes_in("ascent") == (none, none)
   })
 }

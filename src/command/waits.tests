@@ -174,3 +174,59 @@ test "a bar with a half hold isn't part of a wait" with scenarios {
     }
   })
 }
+
+test "a wait in a swing of three beats doesn't fold if anything knocks" with scenarios {
+  with_tool(() => {
+    arguments = "'^^^^ ^^.. .... .... ^^^^ ^^^^ ^^^^ ^^^^' --basket bread"
+    expect run_command(arguments) == CommandResult {
+      stdout: """
+        Packed: bread.
+
+        panel  marks            cubits  widest swing
+            1  ^ ^ ^ ^               8   6°
+            2  ^ ^ . .              12   6°
+            3  . . . .              12   6°
+            4  . . . .              12   6°
+            5  ^ ^ ^ ^              20   9°
+            6  ^ ^ ^ ^              28  12°
+            7  ^ ^ ^ ^              36  42°
+            8  ^ ^                  40  75°
+               ! The heave on beat 2 spills the bread: 75° is past 65°. It's mark 30 of your line.
+
+        The basket arrived with 2 marks left unplayed.
+        Arrived: nothing.
+        The hermit says: "A well-made basket. Thank you. It is good to be thought of."
+        Saved card.svg and sound.wav in ascent.
+
+        """,
+    }
+  })
+}
+
+test "that wait folds with an empty basket, which needs no rescue" with scenarios {
+  with_tool(() => {
+    arguments = "'^^^^ ^^.. .... .... ^^^^ ^^^^ ^^^^ ^^^^' --basket nothing --rescue"
+    expect run_command(arguments) == CommandResult {
+      stdout: """
+        Packed: nothing.
+
+        panel  marks            cubits  widest swing
+            1  ^ ^ ^ ^               8   6°
+            2  ^ ^ . .              12   6°
+            3  . . . . ×2           12   6°
+            5  ^ ^ ^ ^              20   9°
+            6  ^ ^ ^ ^              28  12°
+            7  ^ ^ ^ ^              36  42°
+            8  ^ ^                  40  75°
+
+        The basket arrived with 2 marks left unplayed.
+        The rescue added nothing.
+        As played: ^^^^ ^^.. .... .... ^^^^ ^^^^ ^^^^ ^^
+        Arrived: nothing.
+        The hermit says: "A well-made basket. Thank you. It is good to be thought of."
+        Saved card.svg and sound.wav in ascent.
+
+        """,
+    }
+  })
+}
