@@ -6,10 +6,10 @@ import ./card
 import ./examples { Example }
 import ./notation { parse_line }
 import ./pair
+import ./report
 import ./rescue { Cubits, Rescue }
 import ./score
 import ./sound
-import ./words
 
 // Hauls lunch up to a hermit on his pillar, and saves the ascent as music and as a safety card.
 data Options {
@@ -72,7 +72,7 @@ fn main() -> u8 {
   for problem in outcome.problems { Log.line("lunch: {problem}") }
   if outcome.signal is some(signal) { Signals.exit_with_signal(signal) }
   if outcome.signal is not none or not outcome.is_saved { return 1 }
-  Console.print(words.report(ascent, rescued))
+  Console.print(report.write(ascent, rescued))
   Console.print("Saved card.svg and sound.wav in {folder}.")
   0
 }
