@@ -1,11 +1,18 @@
 // Deals the score's bars into panels, with a long wait folded into one. The card and the report
 // both take their panels from here.
+import ./ascent { Step }
 import ./basket { Item }
 import ./notation { Mark }
 import ./score { Cue, pulses_per_bar }
 
 // Stands for `count` bars in a row. `first` counts bars from 0, and `cues` are that bar's.
 pub data Panel { first: Int, count: Int, cues: [Cue] }
+
+pub fn Panel.number(self) -> Int { @first + 1 }
+
+pub fn Panel.steps(self) -> List<Step> {
+  @cues.filter_map(cue => if cue.event is :mark(step) { step } else { none })
+}
 
 pub fn Panel.is_folded(self) -> Bool { @count > 1 }
 

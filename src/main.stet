@@ -6,6 +6,7 @@ import ./card
 import ./examples { Example }
 import ./notation { parse_line }
 import ./pair
+import ./performance { Performance }
 import ./report
 import ./rescue { Cubits, Rescue }
 import ./score
@@ -42,13 +43,10 @@ fn read_options() -> Options {
   options
 }
 
-fn plan(options: Options) -> Ascent {
+fn perform(options: Options) -> Performance {
   marks = options.example?.marks else options.marks else panic("Options has one or the other")
-  Ascent(parse_line(marks), parse_basket(options.basket))
-}
-
-fn rescue_if_asked(options: Options, written: Ascent) -> Rescue? {
-  if options.rescue { Rescue(written, options.from else 0) } else { none }
+  written = Ascent(parse_line(marks), parse_basket(options.basket))
+  if options.rescue { :rescued(Rescue(written, options.from else 0)) } else { :as_written(written) }
 }
 
 fn save(ascent: Ascent, title: Str, added: Set<Int>, folder: Path) -> pair.Outcome {
@@ -62,17 +60,14 @@ fn save(ascent: Ascent, title: Str, added: Set<Int>, folder: Path) -> pair.Outco
 
 fn main() -> u8 {
   options = read_options() catch e { return cli.report(e) }
-  written = plan(options) catch e { return io.report(2, "lunch: {e}") }
-  rescued = rescue_if_asked(options, written) catch e { return io.report(2, "lunch: {e}") }
-  ascent = rescued?.played else written
+  performance = perform(options) catch e { return io.report(2, "lunch: {e}") }
   folder: Path = options.out?.path() else "ascent"
   title = options.example?.title else "Your Ascent"
-  added = rescued?.added_ticks() else Set()
-  outcome = save(ascent, title, added, folder)
+  outcome = save(performance.played(), title, performance.added_ticks(), folder)
   for problem in outcome.problems { Log.line("lunch: {problem}") }
   if outcome.signal is some(signal) { Signals.exit_with_signal(signal) }
   if outcome.signal is not none or not outcome.is_saved { return 1 }
-  Console.print(report.write(ascent, rescued))
+  Console.print(report.write(performance))
   Console.print("Saved card.svg and sound.wav in {folder}.")
   0
 }

@@ -3,8 +3,10 @@ import ./card
 import ./notation { parse_line }
 import ./words { number_after, word_after }
 
+fn report_of(ascent: Ascent) -> Text { write(:as_written(ascent)) }
+
 test "the report finds an off-beat spill in the line, and counts the marks left over" {
-  text = write(Ascent(parse_line("//^.".repeat(7) + "//// ,/// ^^^ ..."), full_basket))
+  text = report_of(Ascent(parse_line("//^.".repeat(7) + "//// ,/// ^^^ ..."), full_basket))
   expect text.contains(
     "The haul on beat 3½ spills the jar: 26° is past 20°. It's mark 36 of your line."
   )
@@ -15,7 +17,7 @@ test "the report finds an off-beat spill in the line, and counts the marks left 
 // the mark, and expects both to lead to the pull to blame.
 fn expect_blame_in_report(ascent: Ascent) {
   var panel = 0, named = List<Item>()
-  for row in write(ascent).lines() {
+  for row in report_of(ascent).lines() {
     if row.trim().cut(' ').0.to_int() is some(number) { panel = number }
     (_, some(sentence)) = row.cut_text("! The ") else continue
     item = Item.from_name(word_after(sentence, "spills the ")) else panic("no such item")
@@ -43,7 +45,7 @@ test "the report leads to a pull that begins or ends its line" {
 
 // Each row's number, and its count if it has one, as in "2 ×3".
 fn panels_in_report(ascent: Ascent) -> List<Text> {
-  write(ascent).lines().filter(row => row.ends_with("°")).map(row => {
+  report_of(ascent).lines().filter(row => row.ends_with("°")).map(row => {
     cells = row.words().list()
     ([cells[0]] + cells.filter(cell => cell.starts_with("×"))).join(" ")
   })
@@ -88,7 +90,7 @@ test "a wait that knocks differently in each bar has a row and a panel for each"
 
 test "a fold's count of 1,000 has a comma, but a panel's or a mark's number doesn't" {
   ascent = Ascent(parse_line("....".repeat(1000) + "^".repeat(20)), full_basket)
-  text = write(ascent)
+  text = report_of(ascent)
   expect text.contains(
     "\n    1  . . . . ×1,000        0   0°\n 1001  ^ ^ ^ ^               8   6°\n"
   )

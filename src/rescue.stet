@@ -2,7 +2,7 @@
 part rescue_rules, proofs/rescue
 
 import system
-import ./ascent { Ascent }
+import ./ascent { Ascent, Step }
 import ./basket { Item }
 import ./notation { Line, Mark }
 import ./rope { Rope, pillar_cubits, widest_swing }
@@ -127,12 +127,21 @@ fn follow(advice: [Advice], written: Ascent, start: Int) -> List<Origin> {
 
 pub fn Rescue.added_count(self) -> Int { @played.steps.size - @written.steps.size }
 
-// When each added half hold is played.
-pub fn Rescue.added_ticks(self) -> Set<Int> {
-  var ticks = Set<Int>()
+// A half hold that's played as `step`, and was added before the written ascent's step at `index`.
+pub data Addition { step: Step, index: Int }
+
+pub fn Rescue.additions(self) -> List<Addition> {
+  var additions = List<Addition>()
   for at, origin in @origins {
-    if origin.is_added { ticks.add(@played.steps[at].tick) }
+    if origin.is_added {
+      additions.push(Addition { step: @played.steps[at], index: origin.index })
+    }
   }
 
-  ticks
+  additions
+}
+
+// When each added half hold is played.
+pub fn Rescue.added_ticks(self) -> Set<Int> {
+  Set.of(@additions().map(addition => addition.step.tick))
 }
