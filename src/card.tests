@@ -1,4 +1,5 @@
-import ./basket { full_basket, list_items }
+import ./basket { Item, full_basket, list_items }
+import ./drawing { green }
 import ./notation { Line, parse_line }
 import ./rescue { Cubits, Rescue }
 import ./score { Event }

@@ -1,4 +1,4 @@
-// The card's colors, and the shapes that its parts share.
+// The card's colors and margin, and the shapes that its parts share.
 import markup
 import ./basket { Basket, Item }
 
@@ -6,6 +6,8 @@ pub const ink = "#1d2c47"
 pub const faint = "#66738a"
 pub const red = "#d9232e"
 pub const green = "#17753a"
+
+pub const margin = 40  // At either side of the card.
 
 pub const art: Html = embed "art.svg"
 
