@@ -2,6 +2,7 @@
 import markup
 import ./basket { Basket, Item }
 import ./drawing { faint, green, icon, ink, margin, red }
+import ./lettering
 import ./notation { Mark }
 import ./staff
 
@@ -44,11 +45,7 @@ table meaning(mark: Mark) -> Str {
 fn entries(packed: Basket) -> List<Html> {
   var row = List<Html>()
   for mark in Mark.all {
-    sign: Html = """
-      <text y='9' text-anchor='middle' font-family='DejaVu Sans Mono, Menlo, monospace'
-        font-size='25' font-weight='bold'>{mark.sign}</text>
-      """
-    row.push(entry(row.size, sign, mark.title, meaning(mark)))
+    row.push(entry(row.size, lettering.sign(mark, :key_entry), mark.title, meaning(mark)))
   }
 
   for item in Item.all {
@@ -75,8 +72,7 @@ fn rescue_line(y: Int) -> Html {
   x = margin + 12
   """
     {staff.added_box(x, y)}
-    <text x='{x}' y='{y}' text-anchor='middle' font-family='DejaVu Sans Mono, Menlo, monospace'
-      font-size='25' font-weight='bold' fill='{green}'>{Mark.half_hold.sign}</text>
+    {lettering.sign(:half_hold, :rescue_line(x, y))}
     <text x='{x + 21}' y='{y + 5}' font-size='17'>A half hold in a
       <tspan fill='{green}' font-weight='bold'>green square</tspan> was added by the rescue, for the safety of
       his lunch. All other marks are your own.</text>

@@ -4,7 +4,7 @@ import markup
 import ./ascent { Step }
 import ./basket { Basket, Item }
 import ./drawing { color, faint, green, icon, ink, red }
-import ./notation { Mark }
+import ./lettering
 import ./score { Cue, Event, pulses_per_bar, pulses_per_beat }
 
 pub const height = 128
@@ -35,7 +35,8 @@ pub fn draw(cues: [Cue], aboard: Basket, added: Set<Int>) -> Html {
 
 fn symbol(event: Event, x: Int, added: Set<Int>) -> Html {
   match event {
-    :mark(step) if added.has(step.tick) => "{added_box(x, marks_y)}{sign_of(step.mark, x, green)}"
+    :mark(step) if added.has(step.tick) =>
+      "{added_box(x, marks_y)}{lettering.sign(step.mark, :staff(x, marks_y, green))}"
     :mark(step) => mark_symbol(step, x)
     :knock(knock) => {
       item = knock.item
@@ -45,13 +46,6 @@ fn symbol(event: Event, x: Int, added: Set<Int>) -> Html {
     :thanks =>
       "<text class='thanks' x='{x}' y='{marks_y}' font-size='19' font-style='italic'>Amen</text>"
   }
-}
-
-fn sign_of(mark: Mark, x: Int, fill: Str) -> Html {
-  """
-    <text class='mark' x='{x}' y='{marks_y}' font-family='DejaVu Sans Mono, Menlo, monospace'
-      font-size='25' font-weight='bold' fill='{fill}'>{mark.sign}</text>
-    """
 }
 
 // Goes behind an added half hold's sign, whose baseline is at `y`. It has corners, so that even
@@ -65,7 +59,7 @@ pub fn added_box(x: Int, y: Int) -> Html {
 
 // The swing's width is red where this mark widened it.
 fn mark_symbol(step: Step, x: Int) -> Html {
-  sign = sign_of(step.mark, x, ink)
+  sign = lettering.sign(step.mark, :staff(x, marks_y, ink))
   if step.mark is :hold | :half_hold { return sign }
   width = step.after.width()
   fill = if width > step.before.width() { red } else { faint }
