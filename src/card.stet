@@ -4,6 +4,7 @@ import markup
 import ./ascent { Ascent }
 import ./bar { Bar }
 import ./basket { Basket }
+import ./caption
 import ./closing
 import ./drawing { art, faint, ink, margin, red }
 import ./fold
@@ -88,10 +89,11 @@ fn panel(
   is_closing = cues.any(cue => cue.event is :thanks)
   width = if is_closing { card_width - margin - x } else { panel_width }
   inset = (width - panel_width) / 2
-  picture = if is_closing {
-    closing.draw(aboard, width, inset)
+  picture: Html = if is_closing {
+    "{closing.draw(aboard, width)}\n{caption.of_thanks(aboard, inset)}"
   } else {
-    scene.draw(Bar(cues, aboard), packed)
+    bar = Bar(cues, aboard)
+    "{scene.draw(bar, packed)}\n{caption.of_bar(bar)}"
   }
 
   """

@@ -1,13 +1,12 @@
 // The picture in the last panel: the hermit with whatever has arrived, and what he says.
 import markup
 import ./basket { Basket }
-import ./drawing { faint, hanging_basket, icon, ink }
+import ./drawing { hanging_basket, icon }
 import ./scene { height }
 import ./words
 
-// This panel may be wider than the others. The picture stays in its middle, and the caption moves
-// right by `inset` to stay beneath it.
-pub fn draw(arrived: Basket, width: Int, inset: Int) -> Html {
+// This panel may be wider than the others. The picture stays in its middle.
+pub fn draw(arrived: Basket, width: Int) -> Html {
   var speech = List<Html>()
   for index, sentence in words.thanks(arrived).split_text(". ").list() {
     speech.push("<text y='{32 + 21 * index}'>{sentence.trim_suffix(".")}.</text>")
@@ -33,7 +32,5 @@ pub fn draw(arrived: Basket, width: Int, inset: Int) -> Html {
       <g text-anchor='middle' font-family='Georgia, Liberation Serif, serif' font-style='italic'
         font-size='16'>{speech}</g>
     </g>
-    <text x='{inset + 14}' y='{height + 25}' font-size='17' font-weight='bold' fill='{ink}'>Receive his thanks.</text>
-    <text x='{inset + 14}' y='{height + 44}' font-size='13' fill='{faint}'>{words.arrival(arrived)}</text>
     """
 }

@@ -1,11 +1,10 @@
-// The picture in a panel: the whole pillar, a close-up of the basket, and a caption.
+// The picture in a panel: the whole pillar, and a close-up of the basket.
 import markup
 import ./bar { Bar }
 import ./basket { Basket, Item }
 import ./drawing { faint, hanging_basket, icon, ink, red, red_arrow }
 import ./notation { Mark }
 import ./rope { pillar_cubits }
-import ./words
 
 pub const width = 340
 pub const height = 300
@@ -18,13 +17,9 @@ const novice_x = 96
 
 pub fn draw(bar: Bar, packed: Basket) -> Html {
   lost = packed.items().filter(item => not bar.kept.has(item) and not bar.spilled.has(item))
-  caption_color = if bar.spilled.is_empty() { ink } else { red }
   """
     <use href='#landscape'/>
     {lost.map(debris)}{novice(bar.shown.mark)}{basket_on_rope(bar)}{close_up(bar)}
-    <text x='14' y='{height + 25}' font-size='17' font-weight='bold'
-      fill='{caption_color}'>{words.instruction(bar)}</text>
-    <text x='14' y='{height + 44}' font-size='13' fill='{faint}'>{words.small_print(bar)}</text>
     """
 }
 

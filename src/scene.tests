@@ -1,6 +1,7 @@
 // These tests measure the picture from its SVG, to see where a reader would find each part.
 import ./ascent { Ascent, Step }
 import ./basket { full_basket, parse_basket }
+import ./caption
 import ./notation { parse_line }
 import ./rope { Rope }
 import ./score
@@ -214,7 +215,7 @@ test "the novice has the pose of the mark, and the caption tells of arrival only
     (:slip, "#slipping"),
   )
   cubits = each(0..=40)
-  svg = draw(bar_at(mark, Rope { height: cubits }), full_basket).xml()
-  expect svg.contains(pose)
-  expect svg.contains("within his reach") == (cubits == 40)
+  bar = bar_at(mark, Rope { height: cubits })
+  expect draw(bar, full_basket).xml().contains(pose)
+  expect caption.of_bar(bar).xml().contains("within his reach") == (cubits == 40)
 }
