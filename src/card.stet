@@ -7,7 +7,7 @@ import ./basket { Basket }
 import ./caption
 import ./closing
 import ./drawing { art, faint, ink, margin, red }
-import ./fold
+import ./fold { Panel }
 import ./key
 import ./scene
 import ./score { Cue }
@@ -22,22 +22,14 @@ const card_width = 2 * margin + columns * panel_width + (columns - 1) * gap
 
 // `added` has the tick of each half hold that a rescue added.
 pub fn draw(ascent: Ascent, cues: [Cue], title: Str, added: Set<Int> = Set()) -> Text uses nothing {
-  layout = fold.into_panels(cues)
-  has_fold = layout.any(bars => bars.is_folded())
+  panels = fold.into_panels(cues)
+  has_fold = panels.any(panel => panel.is_folded())
   var extras = List<key.Extra>()
   if not added.is_empty() { extras.push(:rescue) }
   if has_fold { extras.push(:fold) }
-  panels_y = key.bottom(extras)
 
-  var panels = List<Html>(), aboard = ascent.packed
-  for index, bars in layout {
-    panels.push(panel(index, panels_y, bars, ascent.packed, aboard, added))
-    for cue in bars.cues {
-      if cue.event is :spill(item) { aboard = aboard.without(item) }
-    }
-  }
-
-  height = panels_y + panels.size.ceil_div(columns) * (panel_height + gap) + 40
+  top = key.bottom(extras)
+  height = top + panels.size.ceil_div(columns) * (panel_height + gap) + 40
   or_folded = if has_fold { ", or several alike if it has a count" } else { "" }
   card: Html = """
     <svg xmlns='http://www.w3.org/2000/svg' width='{card_width}' height='{height}'
@@ -48,7 +40,7 @@ pub fn draw(ascent: Ascent, cues: [Cue], title: Str, added: Set<Int> = Set()) ->
     <rect width='{card_width}' height='{height}' fill='#f4f0e6'/>
     {heading(title)}
     {key.draw(ascent.packed, extras)}
-    {panels}
+    {draw_panels(panels, top, ascent.packed, added)}
     <text x='{card_width / 2}' y='{height - 24}' text-anchor='middle' font-size='15' fill='{faint}'>Each
       panel is one bar of four beats{or_folded}. Please do not remove this card from the pillar.</text>
     </svg>
@@ -71,51 +63,65 @@ fn heading(title: Str) -> Html {
     """
 }
 
-fn panel(
-  index: Int,
-  panels_y: Int,
-  bars: fold.Panel,
-  packed: Basket,
-  aboard: Basket,
-  added: Set<Int>,
-) -> Html {
-  (cues, number) = (bars.cues, bars.first + 1)
-  x = margin + index % columns * (panel_width + gap)
-  y = panels_y + index / columns * (panel_height + gap)
-  has_spill = cues.any(cue => cue.event is :spill(_))
-  edge = if has_spill { red } else { ink }
-
-  // The closing panel fills the rest of its row, with its caption and staff in the middle.
-  is_closing = cues.any(cue => cue.event is :thanks)
-  width = if is_closing { card_width - margin - x } else { panel_width }
-  inset = (width - panel_width) / 2
-  picture: Html = if is_closing {
-    "{closing.draw(aboard, width)}\n{caption.of_thanks(aboard, inset)}"
-  } else {
-    bar = Bar(cues, aboard)
-    "{scene.draw(bar, packed)}\n{caption.of_bar(bar)}"
+fn draw_panels(panels: [Panel], top: Int, packed: Basket, added: Set<Int>) -> List<Html> {
+  last = panels.size - 1
+  var drawn = List<Html>(), aboard = packed
+  for index, panel in panels[..last] {
+    bar = Bar(panel.cues, aboard)
+    frame = Frame { ..frame_at(index, top), has_spill: not bar.spilled.is_empty() }
+    picture: Html = "{scene.draw(bar, packed)}\n{caption.of_bar(bar)}{count_sign(panel)}"
+    drawn.push(frame.around(panel.number(), picture, staff.draw(panel.cues, aboard, added)))
+    aboard = bar.kept
   }
 
+  drawn.push(hermits_panel(panels[last], frame_at(last, top).filling_its_row(), aboard))
+  drawn
+}
+
+fn hermits_panel(panel: Panel, frame: Frame, arrived: Basket) -> Html {
+  picture: Html =
+    "{closing.draw(arrived, frame.width)}\n{caption.of_thanks(arrived, frame.inset())}"
+  frame.around(panel.number(), picture, staff.draw(panel.cues, arrived, Set()))
+}
+
+// Goes beside the caption, which in a wait is short enough to leave room.
+fn count_sign(panel: Panel) -> Html {
+  if not panel.is_folded() { return "" }
   """
-    <g class='panel' transform='translate({x} {y})'>
-      <rect width='{width}' height='{panel_height}' fill='#fff'/>
-      {picture}{count_sign(bars)}
-      <g transform='translate({inset} {staff_y})'>{staff.draw(cues, aboard, added)}</g>
-      <rect width='{width}' height='{panel_height}' rx='3' fill='none' stroke='{edge}'
-        stroke-width='{if has_spill { 5 } else { 2 }}'/>
+    <text class='count' x='{panel_width - 14}' y='{scene.height + 38}' text-anchor='end' font-size='32'
+      font-weight='bold'>{panel.count_sign()}</text>
+    """
+}
+
+// A panel's place on the card, and its edge, which a spill turns red.
+data Frame { x: Int, y: Int, width: Int = panel_width, has_spill: Bool = false }
+
+// `index` counts panels from 0, and the first row begins at `top`.
+fn frame_at(index: Int, top: Int) -> Frame {
+  Frame {
+    x: margin + index % columns * (panel_width + gap),
+    y: top + index / columns * (panel_height + gap),
+  }
+}
+
+fn Frame.filling_its_row(self) -> Frame { Frame { ..self, width: card_width - margin - @x } }
+
+// How far to move a caption or a staff, to keep it in the middle of a wide frame.
+fn Frame.inset(self) -> Int { (@width - panel_width) / 2 }
+
+fn Frame.around(self, number: Int, picture: Html, notation: Html) -> Html {
+  (edge, thickness) = if @has_spill { (red, 5) } else { (ink, 2) }
+  """
+    <g class='panel' transform='translate({@x} {@y})'>
+      <rect width='{@width}' height='{panel_height}' fill='#fff'/>
+      {picture}
+      <g transform='translate({@inset()} {staff_y})'>{notation}</g>
+      <rect width='{@width}' height='{panel_height}' rx='3' fill='none' stroke='{edge}'
+        stroke-width='{thickness}'/>
       <path d='M0 0 h44 v26 a10 10 0 0 1 -10 10 h-34Z' fill='{edge}'/>
       <text class='number' x='22' y='26' text-anchor='middle' font-size='{if number < 1000 { 22 } else { 16 }}'
         font-weight='bold' fill='#fff'>{number}</text>
     </g>
 
-    """
-}
-
-// Goes beside the caption, which in a wait is short enough to leave room.
-fn count_sign(bars: fold.Panel) -> Html {
-  if not bars.is_folded() { return "" }
-  """
-    <text class='count' x='{panel_width - 14}' y='{scene.height + 38}' text-anchor='end' font-size='32'
-      font-weight='bold'>{bars.count_sign()}</text>
     """
 }

@@ -100,49 +100,50 @@ fn all_between(text: Str, start: Str, end: Str) -> List<Text> {
   text.split_text(start).list()[1..].map(rest => rest.cut_text(end).0)
 }
 
-// A panel's picture and caption, the notation beneath them, and the cues that they should show.
-data Panel { picture: Text, notation: Text, cues: List<Cue>, aboard: List<Item> }
+// One bar, even of a fold: its panel's picture and caption, the notation beneath them, and what
+// they should show.
+data DrawnBar { picture: Text, notation: Text, cues: List<Cue>, aboard: List<Item> }
 
-fn panels_of(ascent: Ascent) -> List<Panel> {
+fn bars_of(ascent: Ascent) -> List<DrawnBar> {
   cues = score.cues(ascent)
-  var panels = List<Panel>()
-  for bar, text in unfolded(draw(ascent, cues, "Test"))[1..] {
+  var bars = List<DrawnBar>()
+  for index, text in unfolded(draw(ascent, cues, "Test"))[1..] {
     (picture, some(notation)) =
       text.cut_text(" {staff_y})'><g text-anchor") else panic("no notation")
     aboard = ascent.packed.items()
-      .filter(item => not (ascent.blame(item) is some(at) and ascent.steps[at].tick < 8 * bar))
-    panels.push(Panel {
+      .filter(item => not (ascent.blame(item) is some(at) and ascent.steps[at].tick < 8 * index))
+    bars.push(DrawnBar {
       picture,
       notation,
-      cues: cues.filter(cue => cue.pulse / 32 == bar),
+      cues: cues.filter(cue => cue.pulse / 32 == index),
       aboard,
     })
   }
 
-  panels
+  bars
 }
 
 fn column(cue: Cue) -> Int { 46 + cue.pulse % 32 * 9 }
 
 // Returns the height of the line that begins with this item's picture.
-fn Panel.row(self, item: Item) -> Int? {
+fn DrawnBar.row(self, item: Item) -> Int? {
   icons = all_between(@notation, "translate(20 ", "</g>")
   icon = try icons.first_where(icon => icon.contains("#{item.name}"))
   icon.cut(')').0.to_int()
 }
 
-fn expect_notation(panel: Panel) {
-  expect Item.all.filter(item => panel.row(item) is not none) == panel.aboard
-  expect Set.of(Item.all.filter_map(item => panel.row(item))).size == panel.aboard.size
-  for item in panel.aboard {
-    row = panel.row(item) else panic("it has a line")
-    expect find_all(panel.notation, "knock {item.name}", "cy").all(dot => dot.1 == "{row}")
+fn expect_notation(bar: DrawnBar) {
+  expect Item.all.filter(item => bar.row(item) is not none) == bar.aboard
+  expect Set.of(Item.all.filter_map(item => bar.row(item))).size == bar.aboard.size
+  for item in bar.aboard {
+    row = bar.row(item) else panic("it has a line")
+    expect find_all(bar.notation, "knock {item.name}", "cy").all(dot => dot.1 == "{row}")
 
     // Its line runs through the panel, or else ends at a cross, below a ring around the mark.
-    spill = panel.cues.first_where(cue => cue.event == :spill(item))
-    expect all_between(panel.notation, "d='M36 {row} H", "'") == ["{spill.map(column) else 332}"]
+    spill = bar.cues.first_where(cue => cue.event == :spill(item))
+    expect all_between(bar.notation, "d='M36 {row} H", "'") == ["{spill.map(column) else 332}"]
     if spill.map(column) is some(x) {
-      [symbol] = all_between(panel.notation, "class='spill {item.name}'", "</g>") else panic("one")
+      [symbol] = all_between(bar.notation, "class='spill {item.name}'", "</g>") else panic("one")
       expect symbol.contains("cx='{x}' cy='20' r='17'")
       expect all_between(symbol, " d='", "'")
         == ["M{x} 60 V{row}", "M{x - 6} {row - 6} l12 12 m0 -12 l-12 12"]
@@ -150,8 +151,8 @@ fn expect_notation(panel: Panel) {
   }
 
   // Each mark has its own sign, and beneath a pull or a slip is the swing, in red if it's wider.
-  steps = panel.cues.filter_map(cue => if cue.event is :mark(step) { step } else { none })
-  marks = panel.notation.split_text("class='mark'").list()[1..]
+  steps = bar.cues.filter_map(cue => if cue.event is :mark(step) { step } else { none })
+  marks = bar.notation.split_text("class='mark'").list()[1..]
   expect marks.size == steps.size
   for at, step in steps {
     expect marks[at].contains("y='28'") and marks[at].contains(">{step.mark.sign}</text>")
@@ -165,7 +166,7 @@ test "each dot and cross is on its item's line, and each mark has its sign" (
   line: Line,
   packed: Basket,
 ) {
-  for panel in panels_of(Ascent(line, packed) catch _ { return }) { expect_notation(panel) }
+  for bar in bars_of(Ascent(line, packed) catch _ { return }) { expect_notation(bar) }
 }
 
 // These spill nothing, an item in a bar of its own, two in one bar, and one off the beat.
@@ -175,7 +176,7 @@ fn each_kind_of_ascent() -> Ascent {
 }
 
 test "every basket's spills are crossed out on their own lines" {
-  for panel in panels_of(each_kind_of_ascent()) { expect_notation(panel) }
+  for bar in bars_of(each_kind_of_ascent()) { expect_notation(bar) }
 }
 
 // Which items' pictures are in this part of the card. With a prefix, it looks for their debris.
@@ -183,22 +184,21 @@ fn pictured(part: Str, prefix: Str = "") -> List<Item> {
   Item.all.filter(item => part.contains("href='#{prefix}{item.name}'"))
 }
 
-fn expect_picture(panel: Panel, ascent: Ascent) {
-  spilled = panel.cues.filter_map(cue => if cue.event is :spill(item) { item } else { none })
+fn expect_picture(bar: DrawnBar, ascent: Ascent) {
+  spilled = bar.cues.filter_map(cue => if cue.event is :spill(item) { item } else { none })
 
   // What spills here is falling, what spilled earlier is on the ground, and the rest is aboard,
   // both on the rope and in the close-up.
-  expect all_between(panel.picture, "rotate(215)", "</g>").flat_map(icon => pictured(icon))
-    == spilled
-  expect pictured(panel.picture, "spilled-")
-    == ascent.packed.items().filter(item => not panel.aboard.has(item))
-  kept = panel.aboard.filter(item => not spilled.has(item))
-  expect all_between(panel.picture, "#handle", "#wicker").map(basket => pictured(basket))
+  expect all_between(bar.picture, "rotate(215)", "</g>").flat_map(icon => pictured(icon)) == spilled
+  expect pictured(bar.picture, "spilled-")
+    == ascent.packed.items().filter(item => not bar.aboard.has(item))
+  kept = bar.aboard.filter(item => not spilled.has(item))
+  expect all_between(bar.picture, "#handle", "#wicker").map(basket => pictured(basket))
     == [kept, kept]
 
-  captions = all_between(panel.picture, "Spilled: the ", ".<")
+  captions = all_between(bar.picture, "Spilled: the ", ".<")
   last = spilled.last() else {
-    expect captions.is_empty() and not panel.picture.contains("to blame")
+    expect captions.is_empty() and not bar.picture.contains("to blame")
     return
   }
 
@@ -206,13 +206,13 @@ fn expect_picture(panel: Panel, ascent: Ascent) {
   expect captions == [list_items(spilled)]
   blamed = ascent.steps[ascent.blame(last) else panic("it spilled")]
   (pose, title) = if blamed.mark == :haul { ("#hauling", "haul") } else { ("#heaving", "heave") }
-  expect panel.picture.contains(pose) and panel.picture.contains(">{blamed.after.width()}°<")
+  expect bar.picture.contains(pose) and bar.picture.contains(">{blamed.after.width()}°<")
   ringed = if spilled.size == 1 { "{title} is" } else { "pulls are" }
-  expect panel.picture.contains(">{blamed.after.height} cubits up. The ringed {ringed} to blame.<")
+  expect bar.picture.contains(">{blamed.after.height} cubits up. The ringed {ringed} to blame.<")
 }
 
 fn expect_pictures(ascent: Ascent) {
-  for panel in panels_of(ascent)[..ascent.bar_count()] { expect_picture(panel, ascent) }
+  for bar in bars_of(ascent)[..ascent.bar_count()] { expect_picture(bar, ascent) }
 }
 
 test "each item is drawn aboard, then falling, then on the ground" (line: Line, packed: Basket) {
