@@ -65,8 +65,12 @@ fn main() -> u8 {
   title = options.example?.title else "Your Ascent"
   outcome = save(performance.played(), title, performance.added_ticks(), folder)
   for problem in outcome.problems { Log.line("lunch: {problem}") }
-  if outcome.signal is some(signal) { Signals.exit_with_signal(signal) }
-  if outcome.signal is not none or not outcome.is_saved { return 1 }
+  if outcome.signal is some(signal) {
+    Signals.exit_with_signal(signal)  // This returns, and takes effect when main does.
+    return 1
+  }
+
+  if not outcome.is_saved { return 1 }
   Console.print(report.write(performance))
   Console.print("Saved card.svg and sound.wav in {folder}.")
   0

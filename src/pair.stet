@@ -22,6 +22,20 @@ table Hidden  | path: Str          | file: Str  | is_old: Bool {
   old_sound   | ".sound.wav.aside" | sound_name | true
 }
 
+// These are in no order that matters. Where one does, `card_first` or `card_last` says so.
+const drafts: List<Hidden> = Hidden.all.filter(hidden => not hidden.is_old)
+const old_files: List<Hidden> = Hidden.all.filter(hidden => hidden.is_old)
+
+// The order in which files have to leave their place.
+fn card_first(files: [Hidden]) -> List<Hidden> {
+  files.sorted_by(hidden => hidden.file != card_name)
+}
+
+// The order in which they have to take it.
+fn card_last(files: [Hidden]) -> List<Hidden> {
+  files.sorted_by(hidden => hidden.file == card_name)
+}
+
 pub data Outcome {
   is_saved: Bool,
   problems: List<LogLine>,     // Why it wasn't, and where anything is that's left hidden.
@@ -38,11 +52,12 @@ pub fn save(
 
   // Until now a signal could simply end the program, since it had nothing in the folder.
   (outcome, signal) =
-    stopping.hold_off((edit stop) => save_in(folder, edit stop, card, write_sound))
+    stopping.hold_off((edit stop) => replace_or_clear_up(folder, edit stop, card, write_sound))
   Outcome { ..outcome, signal }
 }
 
-fn save_in(
+// A signal can only cut short the writing of the drafts. Every other step is finished first.
+fn replace_or_clear_up(
   folder: io.Folder,
   edit stop: Stop,
   card: Str,
@@ -55,8 +70,9 @@ fn save_in(
     replace_pair(folder)
     outcome.is_saved = true
   } catch e {
+    // :canceled means that a signal stopped the writing, which isn't a problem to report.
     if e.reason != :canceled { outcome.problems.push("can't save {e}") }
-    for draft in [Hidden.card_draft, :sound_draft] {
+    for draft in drafts {
       discard(folder, draft) catch _ {}
     }
   }
@@ -71,7 +87,7 @@ fn cannot_begin(error: io.Error) -> Outcome {
 
 // A run that was killed, or couldn't undo its work, may have left one.
 fn clear_half_done_save(folder: io.Folder) {
-  for draft in [Hidden.card_draft, :sound_draft] { discard(folder, draft) }
+  for draft in drafts { discard(folder, draft) }
   if has(folder, card_name) { discard_old_files(folder) } else { put_back_old_files(folder) }
 }
 
@@ -81,20 +97,26 @@ fn write_drafts(
   write_sound: fn(fn([u8]) fails io.Error) fails io.Error,
 ) {
   check_writable(folder)
-  saving(folder, card_name, () => folder.stage(card_name, card, at: Hidden.card_draft.path))
-  saving(folder, sound_name, () => {
+  naming_errors(folder, card_name, () => folder.stage(card_name, card, at: Hidden.card_draft.path))
+  naming_errors(folder, sound_name, () => {
     folder.stage_with(sound_name, at: Hidden.sound_draft.path, add => write_sound(piece => {
-      if not tasks.yield_now() { fail folder.error(sound_name, :canceled) }
+      fail_if_stopped(folder)
       add(piece)
     }))
   })
+}
+
+// This is how a signal stops a long sound. `Stop.allow` waits for one in another task, and then
+// cancels this one. Yielding lets that task run, and returns false after the cancel.
+fn fail_if_stopped(folder: io.Folder) {
+  if not tasks.yield_now() { fail folder.error(sound_name, :canceled) }
 }
 
 // A rename would move even a read-only file, a link or a folder.
 fn check_writable(folder: io.Folder) {
   for name in [card_name, sound_name] {
     if has(folder, name) {
-      saving(folder, name, () => { _ = folder.open_to_write(name, create: false) })
+      naming_errors(folder, name, () => { _ = folder.open_to_write(name, create: false) })
     }
   }
 }
@@ -105,13 +127,13 @@ fn replace_pair(folder: io.Folder) {
 
   var placed = List<Hidden>()
   {
-    for old_file in [old_card, :old_sound] {
+    for old_file in card_first([old_card, :old_sound]) {
       if has(folder, old_file.file) {
-        saving(folder, old_file.file, () => folder.rename(old_file.file, old_file.path))
+        naming_errors(folder, old_file.file, () => folder.rename(old_file.file, old_file.path))
       }
     }
 
-    for draft in [Hidden.sound_draft, :card_draft] {
+    for draft in card_last(drafts) {
       placed.push(draft)  // A rename can fail after it has moved the file.
       unhide(folder, draft)
     }
@@ -128,15 +150,18 @@ fn replace_pair(folder: io.Folder) {
 }
 
 fn put_back_old_files(folder: io.Folder) {
-  if has_hidden(folder, :lone_card) { saving(folder, sound_name, () => folder.remove(sound_name)) }
-  for old_file in [Hidden.old_sound, :old_card, :lone_card] {
+  if has_hidden(folder, :lone_card) {
+    naming_errors(folder, sound_name, () => folder.remove(sound_name))
+  }
+
+  for old_file in card_last(old_files) {
     if has_hidden(folder, old_file) { unhide(folder, old_file) }
   }
 }
 
 // The card goes first, so that it can never be put back without its sound.
 fn discard_old_files(folder: io.Folder) {
-  for old_file in [Hidden.old_card, :lone_card, :old_sound] { discard(folder, old_file) }
+  for old_file in card_first(old_files) { discard(folder, old_file) }
 }
 
 fn leftovers(folder: io.Folder) -> List<LogLine> {
@@ -151,24 +176,26 @@ fn leftovers(folder: io.Folder) -> List<LogLine> {
   lines
 }
 
-// A failure of `step` names this file, and not a hidden one that nobody knows.
-fn saving<R>(folder: io.Folder, name: Str, step: fn() -> R fails io.Error) -> R {
+// Runs `step`, and makes any failure name this file, and not a hidden one that nobody knows.
+fn naming_errors<R>(folder: io.Folder, name: Str, step: fn() -> R fails io.Error) -> R {
   step() catch e { fail folder.error(name, e.reason) }
 }
 
-fn has(folder: io.Folder, name: Str) -> Bool { saving(folder, name, () => folder.exists(name)) }
+fn has(folder: io.Folder, name: Str) -> Bool {
+  naming_errors(folder, name, () => folder.exists(name))
+}
 
 fn has_hidden(folder: io.Folder, hidden: Hidden) -> Bool {
-  saving(folder, hidden.file, () => folder.exists(hidden.path))
+  naming_errors(folder, hidden.file, () => folder.exists(hidden.path))
 }
 
 fn unhide(folder: io.Folder, hidden: Hidden) {
-  saving(folder, hidden.file, () => folder.rename(hidden.path, hidden.file))
+  naming_errors(folder, hidden.file, () => folder.rename(hidden.path, hidden.file))
 }
 
 // A draft that comes back after a power cut does no harm, so stopping needn't wait for a sync.
 fn discard(folder: io.Folder, hidden: Hidden) {
   if has_hidden(folder, hidden) {
-    saving(folder, hidden.file, () => folder.remove(hidden.path, durable: hidden.is_old))
+    naming_errors(folder, hidden.file, () => folder.remove(hidden.path, durable: hidden.is_old))
   }
 }

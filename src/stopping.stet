@@ -5,6 +5,9 @@ import sockets { SignalQueue }
 import tasks
 import unix { SignalKind }
 
+// How long the program has left to end by itself, if a signal comes while `heeded_signals` looks.
+const grace_ms = 5000
+
 // Runs `work`, which a signal doesn't cut short, but for the part that it gives to `Stop.allow`.
 // Returns its result, and any signal that came. The program should then end by that.
 pub fn hold_off<R: Owned>(work: fn(edit Stop) -> R) -> (R, SignalKind?) {
@@ -27,6 +30,10 @@ pub fn Stop.allow<E>(edit self, work: fn() fails E) {
 // `&`. Catching them for a moment shows which those are. This also returns one that came meanwhile.
 fn heeded_signals() -> (List<SignalKind>, SignalKind?) {
   all: List<SignalKind> = [:int, :term, :hup]
-  :held(level, heeded) = Signals.catch(all, false, 5000) else return (all, none)
-  (heeded, Signals.release(level, false))
+
+  // With `mutes`, a signal that came now would be dropped.
+  :held(level, heeded) = Signals.catch(all, mutes: false, ms: grace_ms) else return (all, none)
+
+  // With `failed`, any later failure would end the program by that signal, which is main's job.
+  (heeded, Signals.release(level, failed: false))
 }
