@@ -29,41 +29,7 @@ fn has_pair(folder: Str, name: Str) -> Bool {
 
 fn has_only_pair(name: Str) -> Bool { has_pair("out", name) and Fs.files.size == 2 }
 
-fn tries_new_ascent() -> Bool { try_ascent("new").is_saved }
-
-test "however full the disk is, the folder ends with the new pair or just as it was" {
-  save_ascent("old")
-  room = each(0..=17)
-  Fs.free_bytes = room
-  is_saved = tries_new_ascent()
-  expect has_only_pair(if is_saved { "new" } else { "old" })
-  expect is_saved or room < "new card".size + "new sound".size
-}
-
-const most_steps = 170  // More than a save takes, so the last fault comes too late.
-
-test "whatever fails, one ascent is whole on the disk, and no card is beside another's sound" {
-  save_ascent("old")
-  (is_power_cut, step) = (each(false, true), each(0..=most_steps))
-  if is_power_cut { Disk.power_loss_after = step } else { Fs.failing_calls = [step] }
-  is_saved = tries_new_ascent()
-  expect is_saved or step < most_steps
-  Fs.failing_calls = []
-  if is_power_cut { Disk.restart(each(0..4)) }
-
-  if is_saved { expect has_pair("out", "new") }
-  if Fs.files.has("out/card.svg") {
-    expect has_pair("out", "old") or has_pair("out", "new")
-  } else {
-    for wanted in ["new card", "new sound"] {
-      expect Fs.files.any((_, contents) => contents == wanted.bytes)
-    }
-  }
-
-  // Whatever was left doesn't get in the way of the next run, which clears it away.
-  save_ascent("next")
-  expect has_only_pair("next")
-}
+// First, what's already at the two names, or comes there during the save.
 
 fn each_file() -> Str { each("card.svg", "sound.wav") }
 
@@ -130,6 +96,12 @@ test "a folder that takes a file's place during the run is left where it is" {
   expect io.list_names("out") == ["card.svg", "sound.wav"] and holds("out/{name}/kept", "kept")
 }
 
+// The rest are about a disk that fails, and then about a power cut.
+
+const most_steps = 170  // More than a save takes, so the last fault comes too late.
+
+const most_changes = 30  // More than a save makes, so the last fault comes too late.
+
 type Files = Map<Text, List<u8>>
 
 // Both old files, either of them or neither.
@@ -152,6 +124,12 @@ fn expect_no_card_beside_another_sound() {
   }
 }
 
+// Whatever was left doesn't get in the way of the next save, which clears it away.
+fn expect_next_save_to_clear_up() {
+  save_ascent("next")
+  expect has_only_pair("next")
+}
+
 // A run that fails for lack of room still clears up, and doesn't lose what the last one kept.
 fn expect_next_runs_to_recover(before: Files) {
   Fs.free_bytes = 0
@@ -161,8 +139,20 @@ fn expect_next_runs_to_recover(before: Files) {
     or before.is_empty() and Fs.files.size == 1 and holds("out/sound.wav", "new sound")
 
   Fs.free_bytes = 1000
-  save_ascent("next")
-  expect has_only_pair("next")
+  expect_next_save_to_clear_up()
+}
+
+fn expect_hidden_files_to_be_named(attempt: Outcome) {
+  for path, _ in Fs.files { expect not path.starts_with("out/.") or attempt.names(path) }
+}
+
+test "however full the disk is, the folder ends with the new pair or just as it was" {
+  save_ascent("old")
+  room = each(0..=17)
+  Fs.free_bytes = room
+  is_saved = try_ascent("new").is_saved
+  expect has_only_pair(if is_saved { "new" } else { "old" })
+  expect is_saved or room < "new card".size + "new sound".size
 }
 
 test "whichever call fails, the new pair is saved or the folder is as it was, and it says which" {
@@ -173,7 +163,7 @@ test "whichever call fails, the new pair is saved or the folder is as it was, an
   attempt = try_ascent("new")
   if attempt.is_saved {
     expect has_pair("out", "new")
-    for path, _ in Fs.files { expect not path.starts_with("out/.") or attempt.names(path) }
+    expect_hidden_files_to_be_named(attempt)
   } else {
     expect step < most_steps and Fs.files == before
     expect attempt.names("out/card.svg")
@@ -181,6 +171,9 @@ test "whichever call fails, the new pair is saved or the folder is as it was, an
       or attempt.message().contains("card.svg and sound.wav")
     expect not attempt.message().contains("out/.")
   }
+
+  Fs.failing_calls = []
+  expect_next_save_to_clear_up()
 }
 
 test "whichever two calls fail, each old file is in its place or where the message says" {
@@ -192,7 +185,7 @@ test "whichever two calls fail, each old file is in its place or where the messa
     if not Fs.failing_calls.is_empty() { return }  // The save ended before the second fault.
 
     expect_no_card_beside_another_sound()
-    for path, _ in Fs.files { expect not path.starts_with("out/.") or attempt.names(path) }
+    expect_hidden_files_to_be_named(attempt)
     if attempt.is_saved {
       expect has_pair("out", "new")
     } else {
@@ -209,7 +202,25 @@ test "whichever two calls fail, each old file is in its place or where the messa
   panic("the save took more than most_steps")
 }
 
-const most_changes = 30  // More than a save makes, so the last fault comes too late.
+test "a finished save survives a power cut, and any other leaves one ascent whole on the disk" {
+  save_ascent("old")
+  change = each(0..=most_changes)
+  Disk.power_loss_after = change
+  is_saved = try_ascent("new").is_saved
+  expect is_saved or change < most_changes
+  Disk.restart(each(0..4))
+
+  if is_saved { expect has_pair("out", "new") }
+  if Fs.files.has("out/card.svg") {
+    expect has_pair("out", "old") or has_pair("out", "new")
+  } else {
+    for wanted in ["new card", "new sound"] {
+      expect Fs.files.any((_, contents) => contents == wanted.bytes)
+    }
+  }
+
+  expect_next_save_to_clear_up()
+}
 
 test "a power cut, even while a save is being undone, leaves what the next run can clear" {
   (before, fault) = (each_old_folder(), each(0..=most_changes))
