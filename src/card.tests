@@ -351,7 +351,7 @@ test "a count of 1,000 has a comma, and a panel's number that long is set smalle
   expect find_all(card, "number", "font-size")[bars] == (bars + 1, "{size}")
 }
 
-test "just a card with a fold explains the sign, and no longer says that each panel is one bar" {
+test "just a card with a fold explains the sign, and says that a panel may be several bars" {
   (marks, has_fold) = each(("^... .... ....", true), ("^... ....", false))
   card = card_of(marks)
   expect card.contains("×") == has_fold

@@ -46,7 +46,8 @@ test "what the mark that reaches the height spills is past saving" {
   expect rescue("/", 34).played.arrived().items() == [:bread, :dates]
 }
 
-// A plain model, from the ticket's words. It writes half holds in at these places, and plays that.
+// A plain model, which knows nothing of the search. It writes half holds in at these places, and
+// plays that.
 fn with_half_holds(written: Ascent, places: [Int]) -> Ascent {
   var line = written.steps.map(step => step.mark)
   for place in reverse places { line.insert(place, :half_hold) }
