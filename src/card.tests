@@ -1,59 +1,24 @@
 import ./basket { Item, full_basket, list_items }
+import ./card_reader { Card, all_between, card_of_line, card_of_rescue, column, text_of, values_in }
 import ./drawing { green }
 import ./notation { Line, parse_line }
 import ./rescue { Cubits, Rescue }
 import ./score { Event }
 import ./words
 
-// Returns the text of the first element of this class.
-fn text_of(part: Str, class: Str) -> Str? {
-  element = try part.cut_text("class='{class}'").1
-  (try element.cut('>').1).cut('<').0
-}
-
-// Returns what comes before the panels, and then each panel as many times as it says to play it.
-// So each is at the index of its bar's number, which it has to show.
-fn unfolded(card: Str) -> List<Str> {
-  parts = card.split_text("class='panel'").list()
-  var bars: List<Str> = [parts[0]]
-  for part in parts[1..] {
-    expect text_of(part, "number") == "{bars.size}"
-    sign = text_of(part, "count") else "×1"
-    bars.grow_by(sign.trim_prefix("×").replace(",", "").to_int() else panic("no count"), part)
-  }
-
-  bars
-}
-
-// Returns the value of `attribute` in each element of this class, with the number of its bar.
-fn find_all(card: Str, class: Str, attribute: Str) -> List<(Int, Text)> {
-  var found = List<(Int, Text)>()
-  for number, panel in unfolded(card) {
-    for element in panel.split_text("class='{class}'").list()[1..] {
-      (_, some(rest)) = element.cut_text(" {attribute}='") else panic("no {attribute}")
-      found.push((number, rest.cut('\'').0))
-    }
-  }
-
-  found
-}
-
 fn places(cues: [Cue], is_wanted: fn(Event) -> Bool) -> List<(Int, Text)> {
-  cues
-    .filter(cue => is_wanted(cue.event))
-    .map(cue => (cue.pulse / 32 + 1, "{46 + cue.pulse % 32 * 9}"))
+  cues.filter(cue => is_wanted(cue.event)).map(cue => (cue.pulse / 32 + 1, "{column(cue.pulse)}"))
 }
 
 fn expect_every_cue(ascent: Ascent) {
-  cues = score.cues(ascent)
-  card = draw(ascent, cues, "Test")
-  expect find_all(card, "mark", "x") == places(cues, event => event is :mark(_))
-  expect find_all(card, "thanks", "x") == places(cues, event => event is :thanks)
-  expect find_all(card, "blame", "cx") == places(cues, event => event is :spill(_))
+  (card, cues) = (Card(ascent), score.cues(ascent))
+  expect card.find_all("mark", "x") == places(cues, event => event is :mark(_))
+  expect card.find_all("thanks", "x") == places(cues, event => event is :thanks)
+  expect card.find_all("blame", "cx") == places(cues, event => event is :spill(_))
   for item in Item.all {
-    expect find_all(card, "knock {item.name}", "cx")
+    expect card.find_all("knock {item.name}", "cx")
       == places(cues, event => event is :knock(knock) and knock.item == item)
-    expect find_all(card, "spill {item.name}", "cx") == places(cues, event => event == :spill(item))
+    expect card.find_all("spill {item.name}", "cx") == places(cues, event => event == :spill(item))
   }
 }
 
@@ -67,26 +32,25 @@ test "a wait at any height is drawn with every knock that's heard, and no other"
 }
 
 test "steady hauling is ringed on the second beat of panels 9 and 10" {
-  ascent = Ascent(parse_line("/"), full_basket)
-  card = draw(ascent, score.cues(ascent), "Test")
-  expect find_all(card, "blame", "cx") == [(9, "118"), (10, "118")]
-  expect find_all(card, "number", "x").size == 11
+  card = card_of_line("/")
+  expect card.find_all("blame", "cx") == [(9, "118"), (10, "118")]
+  expect card.find_all("number", "x").size == 11
 }
 
 test "the pictures and captions follow a spill" {
-  ascent = Ascent(parse_line("/"), full_basket)
-  panels = draw(ascent, score.cues(ascent), "Test").split_text("class='panel'").list()
-  expect panels[1].contains("Haul hand over hand.") and panels[1].contains("#hauling")
-  expect panels[9].contains("Spilled: the jar.")
-  expect panels[9].contains("34 cubits up. The ringed haul is to blame.")
-  expect not panels[9].contains("#spilled-jar")
-  expect panels[10].contains("#spilled-jar") and not panels[10].contains("#jar")
+  panels = card_of_line("/").panels
+  (first, ninth, tenth) = (panels[0], panels[8], panels[9])
+  expect first.contains("Haul hand over hand.") and first.contains("#hauling")
+  expect ninth.contains("Spilled: the jar.")
+  expect ninth.contains("34 cubits up. The ringed haul is to blame.")
+  expect not ninth.contains("#spilled-jar")
+  expect tenth.contains("#spilled-jar") and not tenth.contains("#jar")
 }
 
 test "the last panel shows the hermit with just what arrived" (line: Line, packed: Basket) {
   ascent = Ascent(line, packed) catch _ { return }
-  last =
-    draw(ascent, score.cues(ascent), "Test").split_text("class='panel'").last() else panic("empty")
+  card = Card(ascent)
+  last = card.last_panel()
   expect last.contains("#hermit") and last.contains("Thank you.")
   for item in Item.all {
     expect last.contains("#{item.name}") == ascent.arrived().has(item)
@@ -95,19 +59,14 @@ test "the last panel shows the hermit with just what arrived" (line: Line, packe
 
 // The tests below don't trust a symbol's class to say whose it is. They go by what a reader sees.
 
-// Returns each piece of the text that follows `start`, as far as `end`.
-fn all_between(text: Str, start: Str, end: Str) -> List<Text> {
-  text.split_text(start).list()[1..].map(rest => rest.cut_text(end).0)
-}
-
 // One bar, even of a fold: its panel's picture and caption, the notation beneath them, and what
 // they should show.
 data DrawnBar { picture: Text, notation: Text, cues: List<Cue>, aboard: List<Item> }
 
 fn bars_of(ascent: Ascent) -> List<DrawnBar> {
-  cues = score.cues(ascent)
+  (card, cues) = (Card(ascent), score.cues(ascent))
   var bars = List<DrawnBar>()
-  for index, text in unfolded(draw(ascent, cues, "Test"))[1..] {
+  for index, text in card.unfolded() {
     (picture, some(notation)) =
       text.cut_text(" {staff_y})'><g text-anchor") else panic("no notation")
     aboard = ascent.packed.items()
@@ -123,8 +82,6 @@ fn bars_of(ascent: Ascent) -> List<DrawnBar> {
   bars
 }
 
-fn column(cue: Cue) -> Int { 46 + cue.pulse % 32 * 9 }
-
 // Returns the height of the line that begins with this item's picture.
 fn DrawnBar.row(self, item: Item) -> Int? {
   icons = all_between(@notation, "translate(20 ", "</g>")
@@ -137,12 +94,12 @@ fn expect_notation(bar: DrawnBar) {
   expect Set.of(Item.all.filter_map(item => bar.row(item))).size == bar.aboard.size
   for item in bar.aboard {
     row = bar.row(item) else panic("it has a line")
-    expect find_all(bar.notation, "knock {item.name}", "cy").all(dot => dot.1 == "{row}")
+    expect values_in(bar.notation, "knock {item.name}", "cy").all(y => y == "{row}")
 
     // Its line runs through the panel, or else ends at a cross, below a ring around the mark.
-    spill = bar.cues.first_where(cue => cue.event == :spill(item))
-    expect all_between(bar.notation, "d='M36 {row} H", "'") == ["{spill.map(column) else 332}"]
-    if spill.map(column) is some(x) {
+    cross = bar.cues.first_where(cue => cue.event == :spill(item)).map(cue => column(cue.pulse))
+    expect all_between(bar.notation, "d='M36 {row} H", "'") == ["{cross else 332}"]
+    if cross is some(x) {
       [symbol] = all_between(bar.notation, "class='spill {item.name}'", "</g>") else panic("one")
       expect symbol.contains("cx='{x}' cy='20' r='17'")
       expect all_between(symbol, " d='", "'")
@@ -225,15 +182,15 @@ test "every basket's spills are pictured with their pulls" {
 
 test "the key shows what was packed, and the hermit's words are about what arrived" {
   ascent = each_kind_of_ascent()
-  parts = draw(ascent, score.cues(ascent), "Test").split_text("class='panel'").list()
+  card = Card(ascent)
   for (item, limit) in [(Item.bread, 65), (:dates, 40), (:jar, 20)] {
-    [entry] = all_between(parts[0], ">{item.name}</text>", "</text>") else panic("one entry")
+    [entry] = all_between(card.top, ">{item.name}</text>", "</text>") else panic("one entry")
     expect entry.ends_with(
       if ascent.packed.has(item) { ">spills past {limit}°" } else { ">not packed" }
     )
   }
 
-  last = parts[parts.size - 1]
+  last = card.last_panel()
   speech = all_between(last, "<text y='", "</text>").map(sentence => sentence.cut('>').1 else "")
   expect speech.join(" ") == words.thanks(ascent.arrived())
   expect last.contains(">Arrived: {list_items(ascent.arrived().items())}.<")
@@ -241,59 +198,55 @@ test "the key shows what was packed, and the hermit's words are about what arriv
 
 test "however wide the hermit's panel is, its caption and staff are beneath him" {
   (bars, width) = each((7, 340), (6, 700), (5, 1060), (8, 1420))
-  ascent = Ascent(parse_line("/v/v".repeat(bars - 5) + "^".repeat(20)), full_basket)
-  parts = draw(ascent, score.cues(ascent), "Test").split_text("class='panel'").list()
-  (last, middle) = (parts[bars + 1], width / 2)
+  card = card_of_line("/v/v".repeat(bars - 5) + "^".repeat(20))
+  (last, middle) = (card.panels[bars], width / 2)
   expect last.contains("<rect width='{width}'") and last.contains("translate({middle} 0)")
 
   // Each is as far from him as in a panel of the usual width, where he stands at 170.
   expect last.contains("<text x='{middle - 170 + 14}' y='325'")
   expect last.contains("<text x='{middle - 170 + 14}' y='344'")
   expect last.contains("translate({middle - 170} 354)")
-  expect parts[1..bars + 1].all(panel => panel.contains("translate(0 354)"))
+  expect card.panels[..bars].all(panel => panel.contains("translate(0 354)"))
 }
 
 test "a long card's panels run four to a row within the page, and just a spill's has a red edge" {
   // Both lines take 59 bars, and pull at the same moments. Only the second's waits can fold.
   (wait, panels, top) = each(("...,,...,,...", 59, 268), ("...........", 45, 298))
-  ascent = Ascent(parse_line("^" + wait), full_basket)
-  parts = draw(ascent, score.cues(ascent), "Test").split_text("class='panel'").list()
-  expect parts.size == panels + 1
-  expect parts[0].contains("viewBox='0 0 1500 {top + panels.ceil_div(4) * 502 + 40}'")
-  expect parts.count(panel => panel.contains("class='blame'")) == 2  // The jar and the dates.
-  for at, panel in parts[1..] {
+  card = card_of_line("^" + wait)
+  expect card.panels.size == panels
+  expect card.top.contains("viewBox='0 0 1500 {top + panels.ceil_div(4) * 502 + 40}'")
+  expect not card.top.contains("class='blame'")
+  expect card.panels.count(panel => panel.contains("class='blame'")) == 2  // The jar and the dates.
+  for at, panel in card.panels {
     expect panel.starts_with(" transform='translate({40 + at % 4 * 360} {top + at / 4 * 502})'")
     expect panel.contains("rx='3' fill='none' stroke='{red}'") == panel.contains("class='blame'")
   }
 }
 
 fn expect_rescue_on_card(rescued: Rescue) {
-  cues = score.cues(rescued.played)
-  card = draw(rescued.played, cues, "Test", rescued.added_ticks())
+  card = card_of_rescue(rescued)
 
   // An added half hold is green, with a square around it, and no other mark is.
-  signs = find_all(card, "mark", "fill")
+  signs = card.find_all("mark", "fill")
   var squares = List<(Int, Text)>()
   for at, step in rescued.played.steps {
     is_added = rescued.origins[at].is_added
     expect signs[at].1 == if is_added { green } else { ink }
     if is_added {
-      squares.push((step.tick / 8 + 1, "{46 + step.tick % 8 * 36 - 11}"))
+      squares.push((step.tick / 8 + 1, "{column(4 * step.tick) - 11}"))
     }
   }
 
-  expect find_all(card, "added", "x").filter(square => square.0 > 0) == squares
-  top = card.cut_text("class='panel'").0
-  expect top.contains("added by the rescue") == not squares.is_empty()
+  expect card.find_all("added", "x").filter(square => square.0 > 0) == squares
+  expect card.top.contains("added by the rescue") == not squares.is_empty()
 
   // The line as played has the same marks, knocks and spills.
-  again = Ascent(rescued.played.line, rescued.played.packed)
-  plain = draw(again, score.cues(again), "Test")
+  plain = Card(Ascent(rescued.played.line, rescued.played.packed))
   expect (card == plain) == squares.is_empty()
-  expect find_all(card, "mark", "x") == find_all(plain, "mark", "x")
+  expect card.find_all("mark", "x") == plain.find_all("mark", "x")
   for item in Item.all {
     for class in ["knock {item.name}", "spill {item.name}"] {
-      expect find_all(card, class, "cx") == find_all(plain, class, "cx")
+      expect card.find_all(class, "cx") == plain.find_all(class, "cx")
     }
   }
 }
@@ -314,58 +267,51 @@ test "added half holds stand out beside written ones, each other and the pull to
 }
 
 test "the panels make room for the rescue's line in the key" {
-  rescued = Rescue(Ascent(parse_line("//^."), full_basket))
-  card = draw(rescued.played, score.cues(rescued.played), "Test", rescued.added_ticks())
-  parts = card.split_text("class='panel'").list()
-  expect parts[0].contains("viewBox='0 0 1500 {298 + 3 * 502 + 40}'")
-  expect parts[1].starts_with(" transform='translate(40 298)'")
-}
-
-fn card_of(marks: Str) -> Text {
-  ascent = Ascent(parse_line(marks), full_basket)
-  draw(ascent, score.cues(ascent), "Test")
+  card = card_of_rescue(Rescue(Ascent(parse_line("//^."), full_basket)))
+  expect card.top.contains("viewBox='0 0 1500 {298 + 3 * 502 + 40}'")
+  expect card.panels[0].starts_with(" transform='translate(40 298)'")
 }
 
 test "a folded panel is its first bar's with a count, and the panels keep their bars' numbers" {
-  parts = card_of("^... .... .... .... ^^^^ ^^^^ ^^^^ ^^^^ ^^^").split_text("class='panel'").list()
-  expect parts.filter_map(part => text_of(part, "number")).join(" ") == "1 2 5 6 7 8 9 10"
-  expect parts.filter_map(part => text_of(part, "count")) == ["×3"]
+  panels = card_of_line("^... .... .... .... ^^^^ ^^^^ ^^^^ ^^^^ ^^^").panels
+  expect panels.filter_map(panel => text_of(panel, "number")).join(" ") == "1 2 5 6 7 8 9 10"
+  expect panels.filter_map(panel => text_of(panel, "count")) == ["×3"]
 
   // A lone waiting bar in the same place differs only in its sign, and in how far down it is.
-  lone = card_of("^... .... ^^^^ ^^^^ ^^^^ ^^^^ ^^^").split_text("class='panel'").list()[2]
-  [sign] = all_between(parts[2], "<text class='count'", "</text>") else panic("one sign")
-  expect parts[2].replace("<text class='count'{sign}</text>", "").replace("400 298", "400 268")
+  lone = card_of_line("^... .... ^^^^ ^^^^ ^^^^ ^^^^ ^^^").panels[1]
+  [sign] = all_between(panels[1], "<text class='count'", "</text>") else panic("one sign")
+  expect panels[1].replace("<text class='count'{sign}</text>", "").replace("400 298", "400 268")
     == lone
 }
 
 test "the hermit's panel fills the row in which the folds leave it" {
-  parts = card_of(".".repeat(12) + "^".repeat(20)).split_text("class='panel'").list()
-  expect parts[7].starts_with(" transform='translate(760 800)'")
-  expect parts[7].contains("<rect width='700'") and text_of(parts[7], "number") == "9"
+  last = card_of_line(".".repeat(12) + "^".repeat(20)).panels[6]
+  expect last.starts_with(" transform='translate(760 800)'")
+  expect last.contains("<rect width='700'") and text_of(last, "number") == "9"
 }
 
 test "a count of 1,000 has a comma, and a panel's number that long is set smaller" {
   (bars, sign, size) = each((998, "×998", 22), (999, "×999", 16), (1000, "×1,000", 16))
-  card = card_of("....".repeat(bars) + "^".repeat(20))
-  expect text_of(card, "count") == sign
-  expect find_all(card, "number", "font-size")[bars] == (bars + 1, "{size}")
+  card = card_of_line("....".repeat(bars) + "^".repeat(20))
+  expect text_of(card.svg, "count") == sign
+  expect card.find_all("number", "font-size")[bars] == (bars + 1, "{size}")
 }
 
 test "just a card with a fold explains the sign, and says that a panel may be several bars" {
   (marks, has_fold) = each(("^... .... ....", true), ("^... ....", false))
-  card = card_of(marks)
-  expect card.contains("×") == has_fold
-  expect card.cut_text("class='panel'").0.contains("This sign and a count") == has_fold
-  expect card.contains("is one bar of four beats.") == not has_fold
-  expect card.contains("is one bar of four beats, or several alike if it has a count.") == has_fold
+  card = card_of_line(marks)
+  expect card.svg.contains("×") == has_fold
+  expect card.top.contains("This sign and a count") == has_fold
+  expect card.svg.contains("is one bar of four beats.") == not has_fold
+  expect card.svg.contains("is one bar of four beats, or several alike if it has a count.")
+    == has_fold
 }
 
 test "the key has room to explain both a rescue and a fold" {
   rescued = Rescue(Ascent(parse_line(".... ...." + "//^.".repeat(10)), full_basket))
   expect_rescue_on_card(rescued)
-  card = draw(rescued.played, score.cues(rescued.played), "Test", rescued.added_ticks())
-  parts = card.split_text("class='panel'").list()
-  expect parts[0].contains("y='273' font-size='17'>A half hold")
-  expect parts[0].contains("y='303' font-size='17'>This sign and a count")
-  expect parts[1].starts_with(" transform='translate(40 328)'")
+  card = card_of_rescue(rescued)
+  expect card.top.contains("y='273' font-size='17'>A half hold")
+  expect card.top.contains("y='303' font-size='17'>This sign and a count")
+  expect card.panels[0].starts_with(" transform='translate(40 328)'")
 }

@@ -1,5 +1,5 @@
 import ./basket { Basket, Item, full_basket }
-import ./card
+import ./card_reader { Card, text_of }
 import ./notation { parse_line }
 import ./words { number_after, word_after }
 
@@ -52,15 +52,8 @@ fn panels_in_report(ascent: Ascent) -> List<Text> {
 }
 
 fn panels_on_card(ascent: Ascent) -> List<Text> {
-  card.draw(ascent, score.cues(ascent), "Test")
-    .split_text("class='panel'")
-    .list()[1..]
-    .map(panel => {
-      ["number", "count"]
-        .filter_map(class => panel.cut_text("class='{class}'").1)
-        .filter_map(element => element.cut('<').0.cut('>').1)
-        .join(" ")
-    })
+  Card(ascent).panels
+    .map(panel => ["number", "count"].filter_map(class => text_of(panel, class)).join(" "))
 }
 
 fn expect_same_folds(ascent: Ascent) {
