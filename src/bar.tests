@@ -2,7 +2,8 @@ import ./ascent { Ascent }
 import ./basket { full_basket }
 import ./notation { parse_line }
 
-fn bar_of(marks: Str, number: Int) -> Bar {
+// The bar of this number, as if nothing had spilled before it.
+pub fn bar_of(marks: Str, number: Int) -> Bar {
   cues = score.cues(Ascent(parse_line(marks), full_basket))
   Bar(cues.filter(cue => cue.pulse / 32 + 1 == number), full_basket)
 }

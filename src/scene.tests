@@ -1,10 +1,9 @@
 // These tests measure the picture from its SVG, to see where a reader would find each part.
-import ./ascent { Ascent, Step }
+import ./ascent { Step }
+import ./bar { bar_of }
 import ./basket { full_basket, parse_basket }
 import ./caption
-import ./notation { parse_line }
 import ./rope { Rope }
-import ./score
 
 // A circle around a part of the picture.
 data Disc { x: F64, y: F64, radius: F64 }
@@ -86,8 +85,7 @@ fn measure(bar: Bar) -> Picture {
 
 // A panel of an ascent that begins with these marks.
 fn measure_panel(marks: Str, number: Int) -> Picture {
-  cues = score.cues(Ascent(parse_line(marks + "...." + "^".repeat(20)), full_basket))
-  measure(Bar(cues.filter(cue => cue.pulse / 32 + 1 == number), full_basket))
+  measure(bar_of(marks + "...." + "^".repeat(20), number))
 }
 
 test "a swing of 66° at 28 cubits doesn't hide the basket behind the close-up" {
